@@ -1,0 +1,35 @@
+# Notes
+
+## Open questions about the spec
+Each has the answer that the program takes today.
+
+1. **What's a bill, and what's only a report?** The spec says that no trap-day is billed twice
+   "even across overlapping reports". Here `report` only answers a question and records nothing, so
+   two reports that overlap both show the days that they share. `bill` is what charges. It's
+   recorded, covers every day up to its date, and charges only what earlier bills haven't. It has no
+   first day, since a new round finds onsets in periods that have been billed already.
+2. **When does a loss end?** On the day of the next survey that finds the trap good, which isn't
+   billed. So a repair is loaded as a good survey on its day. Until then the loss goes on.
+3. **What if a failed trap has never been surveyed good?** Its onset is the day of the failed survey.
+4. **What if a failure changes, as from leaking to failed open?** It's still one failure with one
+   onset. The change is put midway between the two failed surveys, rounded as an onset is. The same
+   goes for a change of area, orifice or pressure between them.
+5. **Which formula and units?** Napier's, in metric: 0.247 kg an hour × (orifice in mm)² × (gauge
+   pressure in bar + 1.013), for 24 hours a day. A trap that failed open loses all of that, a leaking
+   one a quarter, and one that failed closed nothing. The formula assumes choked flow, so it's high
+   below about 0.7 bar gauge. At 0 bar gauge the line is off, and nothing is lost.
+
+## Rules that must always hold
+1. A failure's onset is a whole number of days after the last good survey, midway to the failed one,
+   on the earlier day if the gap is odd, and never after the failed survey.
+2. No trap-day of loss is billed twice, however the rounds or the bills overlap.
+3. Each day of loss costs what steam cost on that day. A day with no price is never taken as free.
+4. After a crash, a round is wholly loaded or absent, and one that was reported loaded is there.
+5. Totals after any corrections equal those from loading the corrected rounds fresh.
+6. The totals are the same whether they're split by trap, by area or by period.
+
+## Other rules
+- A day's steam is rounded to the gram and its cost to the cent, halves up, once for each trap-day.
+  Everything else is a sum of those.
+- A trap that's both failed and good on one day was found failed and then repaired. Other surveys of
+  one trap on one day are taken in the order of their rounds' names.
