@@ -6,3 +6,6 @@ limits src/main.stet
 
 // The billing rules can import nothing else of this program's, so they can be reviewed alone.
 folder src/rules restricted
+
+// Storage imports only the rules.
+folder src/storage trusted
