@@ -3,9 +3,13 @@ stet 55 sha384:26ddffcae810c9e652173bd82c143449b901fbec22662ef3d37be99e9c436ea6b
 // All that this program may access. If its code needs more, stet check says what to add.
 limits src/main.stet
   may read args
+  may edit $1
 
 // The billing rules can import nothing else of this program's, so they can be reviewed alone.
 folder src/rules restricted
 
 // Storage imports only the rules.
 folder src/storage trusted
+
+// The command imports both, and neither imports it.
+folder src/command trusted

@@ -1,0 +1,75 @@
+// A round as CSV, with a row for each trap.
+import csv
+import time
+import rules/ledger { Round }
+import rules/survey { BarGauge, Condition, Millimeters, Name, Survey }
+
+data Row {
+  trap: Name,
+  date: time.Date,
+  area: Name,
+  orifice_mm: Millimeters,
+  pressure_barg: BarGauge,
+  condition: Condition,
+}
+
+Row is csv.Csv
+
+// The file isn't a round. The text says where and why.
+pub data BadRound { problem: Text }
+
+// Reads every row or fails, so that no part of a faulty file is loaded.
+pub fn parse(text: Str) -> Round fails BadRound {
+  entries = read_rows(text) catch e {
+    match e {
+      BadRound(bad) => fail bad
+      csv.ParseError(cause) => fail BadRound { problem: "{cause}" }
+      csv.RecordError(cause) => fail BadRound { problem: "{cause}" }
+    }
+  }
+
+  if entries.is_empty() { fail BadRound { problem: "it has no entries" } }
+  entries
+}
+
+fn read_rows(text: Str) -> Round {
+  options = csv.RecordOptions { trim_cells: true, unescape_formulas: true }
+  var entries: Round = Map(), reader = csv.named_reader(text, ',')
+  while reader.next() {
+    row = reader.decode<Row>(options)
+    if entries.has(row.trap) {
+      fail BadRound { problem: "line {reader.line}: trap {row.trap} is listed twice" }
+    }
+
+    entries[row.trap] = Survey {
+      day: row.date.day_number(),
+      area: row.area,
+      orifice: row.orifice_mm,
+      pressure: row.pressure_barg,
+      condition: row.condition,
+    }
+  }
+
+  entries
+}
+
+// Writes a round in order of its traps, as `parse` reads it.
+pub fn format(entries: Round) -> Text {
+  var out = csv.Writer.for_people(',', line_ending: :lf)
+  out.write_header<Row>()
+  for trap in entries.keys().sorted() {
+    entry = entries[trap]
+    out.write_record(Row {
+      trap,
+      date: time.Date.from_day_number(entry.day),
+      area: entry.area,
+      orifice_mm: entry.orifice,
+      pressure_barg: entry.pressure,
+      condition: entry.condition,
+    }) catch _ {
+      panic("every field of a Row fits in a cell")
+    }
+  }
+
+  out.take_text()
+}
