@@ -4,12 +4,12 @@ import server/scenarios { CommandResult, check_all_or_nothing, check_concurrent,
 const header = "trap,date,area,orifice_mm,pressure_barg,condition\n"
 
 const first_round =
-  "{header}T1,2019-01-01,North,3.00,7.00,good\nT2,2019-01-01,South,3.00,7.00,good\n"
+  "{header}T1,2019-01-01,North,3.000,7.00,good\nT2,2019-01-01,South,3.000,7.00,good\n"
 
 const second_round =
-  "{header}T1,2019-02-01,North,3.00,7.00,failed_open\nT2,2019-02-02,South,3.00,7.00,leaking\n"
+  "{header}T1,2019-02-01,North,3.000,7.00,failed_open\nT2,2019-02-02,South,3.000,7.00,leaking\n"
 
-const faulty_round = "{second_round}T1,2019-02-03,North,3.00,7.00,good\n"
+const faulty_round = "{second_round}T1,2019-02-03,North,3.000,7.00,good\n"
 
 // Runs a test on a machine that has these files, after the commands in `setup`.
 fn with_ledger(setup: [Str], scene: fn()) {
@@ -76,6 +76,63 @@ test "starting a ledger is announced, in case its folder was mistyped" with scen
   })
 }
 
+// Both traps' onsets are on 16 or 17 January.
+const two_failures: [Str] = [
+  "load first first.csv",
+  "load second second.csv",
+  "price 2019-03-01 40",
+  "price 2019-01-01 30",
+]
+
+test "losses are listed with their onsets" with scenarios {
+  with_ledger(two_failures, () => {
+    expect output("losses --to 2019-03-31") == """
+      trap,area,condition,surveyed,first_day,last_day,kg_per_day
+      T1,North,failed_open,2019-02-01,2019-01-16,2019-03-31,427.510
+      T2,South,leaking,2019-02-02,2019-01-17,2019-03-31,106.877
+
+      """
+  })
+}
+
+test "a report totals by trap, area and period, at each day's price" with scenarios {
+  with_ledger(two_failures, () => {
+    expect output("prices") == "from,price_per_tonne\n2019-01-01,30.00\n2019-03-01,40.00\n"
+    expect output("report --to 2019-03-31") == """
+      trap,trap_days,steam_kg,cost
+      T1,75,32063.250,1094.62
+      T2,74,7908.898,270.71
+      total,149,39972.148,1365.33
+
+      """
+    expect output("report --from 2019-02-28 --to 2019-03-01 --by area --by month --area South")
+      == """
+        area,month,trap_days,steam_kg,cost
+        South,2019-02,1,106.877,3.21
+        South,2019-03,1,106.877,4.28
+        total,,2,213.754,7.49
+
+        """
+    expect output("report --to 2019-01-15") == "trap,trap_days,steam_kg,cost\ntotal,0,0.000,0.00\n"
+  })
+}
+
+test "a report that can't be right is refused" with scenarios {
+  with_ledger(["load first first.csv", "load second second.csv", "price 2019-02-01 30"], () => {
+    expect refusal("report --to 2019-03-31")
+      == "steam was lost on 2019-01-16, but no price was in force"
+    expect refusal("report --to 2019-03-31 --trap t1") == "no round has trap t1"
+    expect refusal("report --to 2019-03-31 --area East") == "no round has area East"
+    for command in [
+      "report --from 2019-04-01 --to 2019-03-31",
+      "losses --from 2019-04-01 --to 2019-03-31",
+      "price 2019-01-01 -1",
+    ] {
+      expect run_command("books {command}").exit_code == 2
+    }
+  })
+}
+
 test "after a crash, a round is wholly loaded or absent" with scenarios {
   with_ledger(["load first first.csv"], () => {
     check_all_or_nothing("books load second second.csv", reads: [
@@ -88,6 +145,7 @@ test "after a crash, a round is wholly loaded or absent" with scenarios {
 table Concurrent | command: Str {
   load           | "books load second second.csv"
   load_other     | "books load second first.csv"
+  price          | "books price 2019-01-01 30"
   rounds         | "books rounds"
 }
 
@@ -97,6 +155,6 @@ test "two commands at once act as if one ran after the other" (
 ) with scenarios {
   with_ledger(
     ["load first first.csv"],
-    () => check_concurrent(first.command, second.command, reads: ["books rounds"]),
+    () => check_concurrent(first.command, second.command, reads: ["books rounds", "books prices"]),
   )
 }

@@ -20,7 +20,7 @@ expect_text() {
 
 cat > round.csv <<'END'
 trap,date,area,orifice_mm,pressure_barg,condition
-T1,2025-02-01,North,3.00,7.00,failed_open
+T1,2025-02-01,North,3.000,7.00,failed_open
 END
 
 expect_exit 0 books load first round.csv

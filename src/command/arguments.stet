@@ -2,6 +2,10 @@
 pub module
 
 import cli
+import time { Date }
+import rules/days { Span, calendar_start }
+import rules/report { Grouping }
+import rules/steam { Price }
 import rules/survey { Name }
 
 // Keeps steam trap survey rounds in the folder LEDGER, and bills the steam that failed traps lose.
@@ -13,5 +17,36 @@ pub type Command =
   | load(round: Name, file: cli.File)  // load a survey round from a CSV file
   | rounds                             // list the rounds
   | show(round: Name)                  // print a round as it now stands
+  | price(date: Date, price: Price)    // set the price of a tonne of steam from a date on
+  | prices                             // list the prices
+  | losses(Period)                     // list each run of days on which a trap lost steam
+  | report(Report)                     // total the lost steam and its cost, billed or not
 
 pub Command is cli.Cli
+
+pub data Period {
+  from: Date?,  // the first day, if not the beginning
+  to: Date,     // the last day
+} where from is not some(first) or first <= to, "--from is after --to"
+
+pub Period is cli.Cli { from as "--from DATE", to as "--to DATE" }
+
+pub data Report {
+  from: Date?,         // the first day, if not the beginning
+  to: Date,            // the last day
+  by: List<Grouping>,  // what to total by, which may be repeated (the default is trap)
+  trap: Name?,         // only this trap
+  area: Name?,         // only this area
+} where from is not some(first) or first <= to, "--from is after --to"
+
+pub Report is cli.Cli {
+  from as "--from DATE",
+  to as "--to DATE",
+  by as "--by",
+  trap as "--trap TAG",
+  area as "--area NAME"
+}
+
+pub fn span(from: Date?, to: Date) -> Span {
+  Span.through(from?.day_number() else calendar_start, to.day_number())
+}

@@ -5,9 +5,12 @@ import cli
 import error
 import io
 import rules/ledger { Change, Ledger, Outcome, Refusal, Round }
+import rules/losses
+import rules/prices { NoPrice }
+import rules/report { Grouping, Query }
 import rules/survey { Name }
 import storage/store
-import ./arguments { Command }
+import ./arguments { Command, Report, span }
 import ./round_file
 import ./tables
 
@@ -20,6 +23,8 @@ pub fn run(folder: Path, command: Command) -> Text fails Failure {
     fail match e {
       Failure(failure) => failure
       Refusal(refusal) => Failure.refused(explain(refusal))
+      NoPrice(missing) =>
+        Failure.refused("steam was lost on {tables.date(missing.day)}, but no price was in force")
       error.Error(cause) => Failure.storage_failed(cause.operator_message())
     }
   }
@@ -30,17 +35,46 @@ fn carry_out(folder: Path, command: Command) -> Text {
     :load(round, file) => load(folder, round, read_round(file))
     :rounds => tables.rounds(read_ledger(folder))
     :show(round) => show(read_ledger(folder), round)
+    :price(date, price) =>
+      save(folder, :set_price(date.day_number(), price), "steam costs {price} a tonne from {date}")
+    :prices => tables.prices(read_ledger(folder))
+    :losses(period) =>
+      tables.loss_list(losses.losses(read_ledger(folder), span(period.from, period.to)))
+    :report(asked) => total_losses(read_ledger(folder), asked)
   }
 }
 
 fn load(folder: Path, round: Name, entries: Round) -> Text {
-  outcome = store.change(folder, _ => :load(round, entries))
-  confirm(outcome, "loaded {round}: {describe(entries)}")
+  save(folder, :load(round, entries), "loaded {round}: {describe(entries)}")
+}
+
+// Makes a change, and returns the line that confirms it.
+fn save(folder: Path, change: Change, done: Str) -> Text {
+  match store.change(folder, _ => change) {
+    :changed => "{done}\n"
+    :already_so => "no change: the ledger has that already\n"
+  }
 }
 
 fn show(ledger: Ledger, round: Name) -> Text {
   entries = ledger.rounds.get(round) else fail Failure.refused("there's no round {round}")
   round_file.format(entries)
+}
+
+fn total_losses(ledger: Ledger, asked: Report) -> Text {
+  // A mistyped name would otherwise look like a trap or an area that lost nothing.
+  if asked.trap is some(trap) and not ledger.rounds.any((_, entries) => entries.has(trap)) {
+    fail Failure.refused("no round has trap {trap}")
+  }
+
+  if asked.area is some(area)
+      and not ledger.rounds.any((_, entries) => entries.any((_, entry) => entry.area == area)) {
+    fail Failure.refused("no round has area {area}")
+  }
+
+  by: List<Grouping> = if asked.by.is_empty() { [:trap] } else { asked.by }
+  query = Query { period: span(asked.from, asked.to), by, trap: asked.trap, area: asked.area }
+  tables.totaled(by, report.rows(ledger, query))
 }
 
 fn read_ledger(folder: Path) -> Ledger {
@@ -58,13 +92,6 @@ fn read_round(file: cli.File) -> Round {
 fn describe(entries: Round) -> Text {
   (first, last) = tables.survey_dates(entries)
   "{entries.size.with_noun("entry", "entries")}, from {first} to {last}"
-}
-
-fn confirm(outcome: Outcome, done: Str) -> Text {
-  match outcome {
-    :changed => "{done}\n"
-    :already_so => "no change: the ledger has that already\n"
-  }
 }
 
 fn explain(refusal: Refusal) -> Text {

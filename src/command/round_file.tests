@@ -8,7 +8,7 @@ fn problem(rows: Str) -> Text {
 test "a spreadsheet's file is read, whatever its columns' order" {
   text = "\u{feff}condition,note,trap, area,date,orifice_mm,pressure_barg\r\n"
     + "leaking,hisses,T1 ,\"Dye, east\",2025-02-01,3.2,7\r\n"
-  expect format(parse(text)) == "{header}T1,2025-02-01,\"Dye, east\",3.20,7.00,leaking\n"
+  expect format(parse(text)) == "{header}T1,2025-02-01,\"Dye, east\",3.200,7.00,leaking\n"
 }
 
 test "a faulty row is refused, with its line" {
@@ -31,7 +31,7 @@ test "a round that's written reads back the same" (entries: Round) {
 }
 
 test "a damaged file is read or refused, and never panics" (position: u16, new_byte: u8?) {
-  var input = copy "{header}T1,2025-02-01,\"Dye, east\",3.20,7.00,leaking\n".bytes
+  var input = copy "{header}T1,2025-02-01,\"Dye, east\",3.200,7.00,leaking\n".bytes
   at = Int(position) % input.size
   if new_byte is some(byte) { input[at] = byte } else { input.truncate(at) }
   _ = parse(input.utf8_lossy()) catch _ { return }

@@ -3,6 +3,9 @@ import csv
 import time
 import rules/days { Day }
 import rules/ledger { Ledger, Round }
+import rules/losses { Loss }
+import rules/report { Grouping, Row }
+import rules/totals { Totals }
 
 pub fn rounds(ledger: Ledger) -> Text {
   var out = begin(["round", "entries", "first_survey", "last_survey"])
@@ -12,6 +15,38 @@ pub fn rounds(ledger: Ledger) -> Text {
     out.write_row([name, "{entries.size}", first, last])
   }
 
+  out.take_text()
+}
+
+pub fn prices(ledger: Ledger) -> Text {
+  var out = begin(["from", "price_per_tonne"])
+  for change in ledger.prices.changes { out.write_row([date(change.day), "{change.price}"]) }
+  out.take_text()
+}
+
+pub fn loss_list(found: [Loss]) -> Text {
+  var out = begin(["trap", "area", "condition", "surveyed", "first_day", "last_day", "kg_per_day"])
+  for loss in found {
+    out.write_row([
+      loss.trap,
+      loss.survey.area,
+      loss.survey.condition.name,
+      date(loss.survey.day),
+      date(loss.days.start),
+      date(loss.days.end - 1),
+      decimal(loss.grams, 3),
+    ])
+  }
+
+  out.take_text()
+}
+
+// The rows, and then their total.
+pub fn totaled(by: [Grouping], rows: [Row]) -> Text {
+  var out = begin(by.map(grouping => Text(grouping.name)) + ["trap_days", "steam_kg", "cost"])
+  for row in rows { out.write_row(row.labels + amounts(row.totals)) }
+  labels = List.filled_by(by.size, at => Text(if at == 0 { "total" } else { "" }))
+  out.write_row(labels + amounts(report.total(rows)))
   out.take_text()
 }
 
@@ -30,3 +65,17 @@ fn begin(header: [Text]) -> csv.Writer {
   out.write_row(header)
   out
 }
+
+fn amounts(totals: Totals) -> List<Text> {
+  ["{totals.trap_days}", decimal(totals.grams, 3), decimal(totals.cents, 2)]
+}
+
+// Writes a count of small units as large ones. A total may be too large for a Decimal.
+fn decimal(units: i128, places: Int) -> Text {
+  digits = "{units.abs()}".pad_start(places + 1, '0')
+  point = digits.size - places
+  "{if units < 0 { "-" } else { "" }}{digits[..point]}.{digits[point..]}"
+}
+
+expect [decimal(0, 2), decimal(5, 3), decimal(-5, 2), decimal(-12_345, 2)]
+  == ["0.00", "0.005", "-0.05", "-123.45"]

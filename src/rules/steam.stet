@@ -29,9 +29,10 @@ pub fn daily_grams(survey: Survey) -> DailyGrams {
   if survey.pressure == 0 { return 0 }
 
   millibars = survey.pressure.units * 10 + atmosphere_millibars
-  full_flow = 24 * napier_factor * survey.orifice.units * survey.orifice.units * millibars
-  scale = 100 * 100 * 1000 * 4  // Hundredths of a mm twice, millibars and quarters.
-  (full_flow * quarters_lost(survey.condition) + scale / 2) / scale
+  diameter = i128(survey.orifice.units)
+  full_flow = 24 * napier_factor * diameter * diameter * millibars
+  scale = 1000 * 1000 * 1000 * 4  // Thousandths of a mm twice, millibars and quarters.
+  Int((full_flow * quarters_lost(survey.condition) + scale / 2) / scale)
 }
 
 // This is the only place where money is rounded, so totals agree however the days are grouped.
@@ -47,6 +48,7 @@ test "a day's loss follows Napier's formula" {
   expect daily_grams(open) == 427_510  // 0.247 × 3² × 8.013 × 24 = 427.509576 kg
   expect daily_grams(Survey { ..open, condition: :leaking }) == 106_877
   expect daily_grams(Survey { ..open, condition: each(:good, :failed_closed) }) == 0
+  expect daily_grams(Survey { ..open, orifice: 3.175 }) == 478_840
   expect daily_grams(Survey { ..open, pressure: 0 }) == 0
   expect daily_grams(Survey { ..open, orifice: 100, pressure: 350 }) == 20_808_050_640
 }

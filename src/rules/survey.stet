@@ -4,9 +4,10 @@ pub module
 import ./days { Day }
 
 pub type Hundredths = Decimal(2)
+pub type Thousandths = Decimal(3)
 
 // These ranges are wider than any real trap's, and catch a number in the wrong unit.
-pub type Millimeters = Hundredths where 0 < it <= 100, "must be over 0 and at most 100"
+pub type Millimeters = Thousandths where 0 < it <= 100, "must be over 0 and at most 100"
 pub type BarGauge = Hundredths where 0 <= it <= 350, "must be from 0 to 350"
 
 // The name of a trap, an area or a round.
