@@ -1,5 +1,7 @@
 // These tests run the real main on a simulated machine.
-import server/scenarios { CommandResult, check_all_or_nothing, check_concurrent, run_command }
+import server/scenarios {
+  check_all_or_nothing, check_concurrent, read_file_bytes, run_command, write_file,
+}
 
 const header = "trap,date,area,orifice_mm,pressure_barg,condition\n"
 
@@ -9,6 +11,9 @@ const first_round =
 const second_round =
   "{header}T1,2019-02-01,North,3.000,7.00,failed_open\nT2,2019-02-02,South,3.000,7.00,leaking\n"
 
+const correction =
+  "{header}T1,2019-02-11,North,3.000,7.00,leaking\nT3,2019-02-11,East,5.000,2.00,failed_open\n"
+
 const faulty_round = "{second_round}T1,2019-02-03,North,3.000,7.00,good\n"
 
 // Runs a test on a machine that has these files, after the commands in `setup`.
@@ -16,7 +21,12 @@ fn with_ledger(setup: [Str], scene: fn()) {
   scenarios.run(
     main,
     autostart: false,
-    files: [("first.csv", first_round), ("second.csv", second_round), ("faulty.csv", faulty_round)],
+    files: [
+      ("first.csv", first_round),
+      ("second.csv", second_round),
+      ("correction.csv", correction),
+      ("faulty.csv", faulty_round),
+    ],
     () => {
       for command in setup { expect run_command("books {command}").exit_code == 0 }
       scene()
@@ -67,6 +77,8 @@ test "a load that's refused leaves nothing behind" with scenarios {
 test "a folder with no ledger isn't taken for an empty one" with scenarios {
   with_ledger([], () => {
     expect refusal("rounds") == "there's no ledger in that folder"
+    expect refusal("withdraw first") == "there's no ledger in that folder"
+    expect read_file_bytes("books/changes.0") is none
   })
 }
 
@@ -133,6 +145,41 @@ test "a report that can't be right is refused" with scenarios {
   })
 }
 
+test "totals after corrections equal those of the corrected rounds, loaded fresh" with scenarios {
+  with_ledger(two_failures, () => {
+    expect output("correct second correction.csv")
+      == "corrected second: 2 entries, from 2019-02-11 to 2019-02-11\n"
+    expect output("strike first T2") == "struck T2 from first\n"
+    expect output("remove-price 2019-03-01") == "removed the price from 2019-03-01\n"
+    _ = output("load mistake second.csv")
+    expect output("withdraw mistake") == "withdrew mistake\n"
+
+    write_file("a.csv", "{header}T1,2019-01-01,North,3,7,good\n")
+    write_file("b.csv", "{correction}T2,2019-02-02,South,3,7,leaking\n")
+    for command in ["load second b.csv", "load first a.csv", "price 2019-01-01 30"] {
+      expect run_command("fresh {command}").exit_code == 0
+    }
+
+    asked = "report --to 2019-12-31 --by trap --by month"
+    expect output(asked) == run_command("fresh {asked}").stdout
+  })
+}
+
+test "a correction of something that isn't there is refused" with scenarios {
+  with_ledger(two_failures, () => {
+    expect refusal("correct third correction.csv") == "there's no round third"
+    expect refusal("strike first T3") == "round first has no trap T3"
+    expect refusal("withdraw third") == "there's no round third"
+    expect refusal("remove-price 2019-01-02") == "no price was set for 2019-01-02"
+  })
+}
+
+test "after a crash, a correction is wholly made or absent" with scenarios {
+  with_ledger(["load second second.csv"], () => {
+    check_all_or_nothing("books correct second correction.csv", reads: ["books show second"])
+  })
+}
+
 test "after a crash, a round is wholly loaded or absent" with scenarios {
   with_ledger(["load first first.csv"], () => {
     check_all_or_nothing("books load second second.csv", reads: [
@@ -146,6 +193,10 @@ table Concurrent | command: Str {
   load           | "books load second second.csv"
   load_other     | "books load second first.csv"
   price          | "books price 2019-01-01 30"
+  correct        | "books correct first correction.csv"
+  strike         | "books strike first T1"
+  withdraw       | "books withdraw first"
+  remove_price   | "books remove-price 2019-01-01"
   rounds         | "books rounds"
 }
 

@@ -14,13 +14,17 @@ pub data Arguments { folder: cli.File, command: Command }
 pub Arguments is cli.Cli { folder as "LEDGER", command as "COMMAND" }
 
 pub type Command =
-  | load(round: Name, file: cli.File)  // load a survey round from a CSV file
-  | rounds                             // list the rounds
-  | show(round: Name)                  // print a round as it now stands
-  | price(date: Date, price: Price)    // set the price of a tonne of steam from a date on
-  | prices                             // list the prices
-  | losses(Period)                     // list each run of days on which a trap lost steam
-  | report(Report)                     // total the lost steam and its cost, billed or not
+  | load(round: Name, file: cli.File)     // load a survey round from a CSV file
+  | correct(round: Name, file: cli.File)  // replace or add the entries that a CSV file lists
+  | strike(round: Name, trap: Name)       // remove one entry from a round
+  | withdraw(round: Name)                 // remove a whole round
+  | rounds                                // list the rounds
+  | show(round: Name)                     // print a round as it now stands
+  | price(date: Date, price: Price)       // set the price of a tonne of steam from a date on
+  | remove_price(date: Date)              // remove the price that was set for a date
+  | prices                                // list the prices
+  | losses(Period)                        // list each run of days on which a trap lost steam
+  | report(Report)                        // total the lost steam and its cost, billed or not
 
 pub Command is cli.Cli
 

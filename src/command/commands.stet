@@ -25,27 +25,42 @@ pub fn run(folder: Path, command: Command) -> Text fails Failure {
       Refusal(refusal) => Failure.refused(explain(refusal))
       NoPrice(missing) =>
         Failure.refused("steam was lost on {tables.date(missing.day)}, but no price was in force")
+      io.Error(cause) => Failure.storage_failed(cause.unquoted())
       error.Error(cause) => Failure.storage_failed(cause.operator_message())
     }
   }
 }
 
 fn carry_out(folder: Path, command: Command) -> Text {
+  // Only these start a ledger, so that no other command leaves one in a mistyped folder.
+  if command is not :load(_, _) | :price(_, _) and not store.has_ledger(folder) {
+    fail Failure.refused("there's no ledger in that folder")
+  }
+
   match command {
     :load(round, file) => load(folder, round, read_round(file))
-    :rounds => tables.rounds(read_ledger(folder))
-    :show(round) => show(read_ledger(folder), round)
+    :correct(round, file) => correct(folder, round, read_round(file))
+    :strike(round, trap) => save(folder, :strike(round, trap), "struck {trap} from {round}")
+    :withdraw(round) => save(folder, :withdraw(round), "withdrew {round}")
+    :rounds => tables.rounds(store.read(folder))
+    :show(round) => show(store.read(folder), round)
     :price(date, price) =>
       save(folder, :set_price(date.day_number(), price), "steam costs {price} a tonne from {date}")
-    :prices => tables.prices(read_ledger(folder))
+    :remove_price(date) =>
+      save(folder, :remove_price(date.day_number()), "removed the price from {date}")
+    :prices => tables.prices(store.read(folder))
     :losses(period) =>
-      tables.loss_list(losses.losses(read_ledger(folder), span(period.from, period.to)))
-    :report(asked) => total_losses(read_ledger(folder), asked)
+      tables.loss_list(losses.losses(store.read(folder), span(period.from, period.to)))
+    :report(asked) => total_losses(store.read(folder), asked)
   }
 }
 
 fn load(folder: Path, round: Name, entries: Round) -> Text {
   save(folder, :load(round, entries), "loaded {round}: {describe(entries)}")
+}
+
+fn correct(folder: Path, round: Name, entries: Round) -> Text {
+  save(folder, :correct(round, entries), "corrected {round}: {describe(entries)}")
 }
 
 // Makes a change, and returns the line that confirms it.
@@ -57,7 +72,7 @@ fn save(folder: Path, change: Change, done: Str) -> Text {
 }
 
 fn show(ledger: Ledger, round: Name) -> Text {
-  entries = ledger.rounds.get(round) else fail Failure.refused("there's no round {round}")
+  entries = ledger.rounds.get(round) else fail Refusal.no_round(round)
   round_file.format(entries)
 }
 
@@ -77,12 +92,6 @@ fn total_losses(ledger: Ledger, asked: Report) -> Text {
   tables.totaled(by, report.rows(ledger, query))
 }
 
-fn read_ledger(folder: Path) -> Ledger {
-  store.read(folder) catch error.Error { cause: :missing, .. } {
-    fail Failure.refused("there's no ledger in that folder")
-  }
-}
-
 fn read_round(file: cli.File) -> Round {
   text = io.read_text(file.path()) catch e { fail Failure.refused(e.unquoted()) }
   round_file.parse(text) catch e { fail Failure.refused("{file.text()}: {e.problem}") }
@@ -97,5 +106,8 @@ fn describe(entries: Round) -> Text {
 fn explain(refusal: Refusal) -> Text {
   match refusal {
     :round_differs(round) => "round {round} is loaded already, with other entries"
+    :no_round(round) => "there's no round {round}"
+    :no_entry(round, trap) => "round {round} has no trap {trap}"
+    :no_price(day) => "no price was set for {tables.date(day)}"
   }
 }

@@ -12,14 +12,25 @@ import ./survey { Name, Survey }
 pub type Round = Map<Name, Survey>
 
 // A change is saved as one record, so that a crash keeps all of it or none.
-pub type Change = load(round: Name, entries: Round) | set_price(day: Day, price: Price)
+pub type Change =
+  | load(round: Name, entries: Round)
+  | correct(round: Name, entries: Round)  // These replace their traps' entries, or are added.
+  | strike(round: Name, trap: Name)
+  | withdraw(round: Name)
+  | set_price(day: Day, price: Price)
+  | remove_price(day: Day)
 
 pub Change is Bytes { is_saved = true }
 
-// A change that's been made already is accepted, so that it's safe to repeat after a crash.
+// Repeating a change never applies it twice. A removal is refused the second time, as a mistyped
+// one would be, and anything else is `already_so`.
 pub type Outcome = changed | already_so
 
-pub type Refusal = round_differs(round: Name)
+pub type Refusal =
+  | round_differs(round: Name)
+  | no_round(round: Name)
+  | no_entry(round: Name, trap: Name)
+  | no_price(day: Day)
 
 pub type Ledger {
   pub readonly rounds: Map<Name, Round> = Map(),
@@ -31,7 +42,11 @@ pub fn Ledger.new() -> Ledger { Ledger {} }
 pub fn Ledger.apply(edit self, take change: Change) -> Outcome fails Refusal {
   match take change {
     :load(round, entries) => @load(round, entries)
+    :correct(round, entries) => @correct(round, entries)
+    :strike(round, trap) => @strike(round, trap)
+    :withdraw(round) => @withdraw(round)
     :set_price(day, price) => @set_price(day, price)
+    :remove_price(day) => @remove_price(day)
   }
 }
 
@@ -45,11 +60,37 @@ fn Ledger.load(edit self, round: Name, take entries: Round) -> Outcome {
   :changed
 }
 
+fn Ledger.correct(edit self, round: Name, entries: Round) -> Outcome {
+  edit loaded = @rounds.get(round) else fail Refusal.no_round(round)
+  if entries.all((trap, entry) => loaded.get(trap) == entry) { return :already_so }
+  for trap, entry in entries { loaded[trap] = entry }
+  :changed
+}
+
+fn Ledger.strike(edit self, round: Name, trap: Name) -> Outcome {
+  edit loaded = @rounds.get(round) else fail Refusal.no_round(round)
+  if loaded.swap_remove(trap) is none { fail Refusal.no_entry(round, trap) }
+
+  // An empty round couldn't have been loaded, so it doesn't stay.
+  if loaded.is_empty() { _ = @rounds.swap_remove(round) }
+  :changed
+}
+
+fn Ledger.withdraw(edit self, round: Name) -> Outcome {
+  if @rounds.swap_remove(round) is none { fail Refusal.no_round(round) }
+  :changed
+}
+
 fn Ledger.set_price(edit self, day: Day, price: Price) -> Outcome {
   if @prices.changes.any(change => change.day == day and change.price == price) {
     return :already_so
   }
 
   @prices.set(day, price)
+  :changed
+}
+
+fn Ledger.remove_price(edit self, day: Day) -> Outcome {
+  if not @prices.remove(day) { fail Refusal.no_price(day) }
   :changed
 }

@@ -27,6 +27,13 @@ pub fn Prices.set(edit self, day: Day, price: Price) {
   }
 }
 
+// Removes the price that was set for `day`, and returns whether there was one.
+pub fn Prices.remove(edit self, day: Day) -> Bool {
+  at = @changes.find_where(change => change.day == day) else return false
+  _ = @changes.remove(at)
+  true
+}
+
 // What it costs to lose `grams` on each of these days.
 pub fn Prices.cents_for(self, days: Span, grams: DailyGrams) -> i128 fails NoPrice {
   var cents: i128 = 0, day = days.start

@@ -6,6 +6,7 @@ pub module
 
 import bytes
 import error
+import io
 import tasks
 import rules/ledger { Change, Ledger, Outcome }
 import server/wal
@@ -15,6 +16,10 @@ const log_name = "changes"
 // How long to wait for another run to finish with the log, and how often to try.
 const patience = 1m
 const retry_delay = 20ms
+
+pub fn has_ledger(folder: Path) -> Bool {
+  io.exists("{folder}/{log_name}.0") or io.exists("{folder}/{log_name}.1")
+}
 
 // Returns the ledger as it stands, and writes nothing. The cause of a failure is :missing if the
 // folder has no ledger.
