@@ -1,8 +1,9 @@
-// What the ledger knows, and every change that can be made to it. It keeps nothing that's worked
-// out from the rounds, so no total can be left stale by a later change.
+// What the ledger knows, and every change that can be made to it. It keeps no running totals, so a
+// correction can't leave one stale.
 pub module
 
 import bytes { Bytes }
+import ./bill { Bill }
 import ./days { Day }
 import ./prices { Prices }
 import ./steam { Price }
@@ -19,11 +20,11 @@ pub type Change =
   | withdraw(round: Name)
   | set_price(day: Day, price: Price)
   | remove_price(day: Day)
+  | issue(Bill)
 
 pub Change is Bytes { is_saved = true }
 
-// Repeating a change never applies it twice. A removal is refused the second time, as a mistyped
-// one would be, and anything else is `already_so`.
+// `already_so` lets a command be run again after a crash, when nobody knows whether it finished.
 pub type Outcome = changed | already_so
 
 pub type Refusal =
@@ -35,6 +36,7 @@ pub type Refusal =
 pub type Ledger {
   pub readonly rounds: Map<Name, Round> = Map(),
   pub readonly prices: Prices = Prices.new(),
+  pub readonly bills: List<Bill> = [],
 }
 
 pub fn Ledger.new() -> Ledger { Ledger {} }
@@ -47,6 +49,7 @@ pub fn Ledger.apply(edit self, take change: Change) -> Outcome fails Refusal {
     :withdraw(round) => @withdraw(round)
     :set_price(day, price) => @set_price(day, price)
     :remove_price(day) => @remove_price(day)
+    :issue(bill) => @issue(bill)
   }
 }
 
@@ -92,5 +95,11 @@ fn Ledger.set_price(edit self, day: Day, price: Price) -> Outcome {
 
 fn Ledger.remove_price(edit self, day: Day) -> Outcome {
   if not @prices.remove(day) { fail Refusal.no_price(day) }
+  :changed
+}
+
+fn Ledger.issue(edit self, take bill: Bill) -> Outcome {
+  if bill.charges.is_empty() { return :already_so }
+  @bills.push(bill)
   :changed
 }

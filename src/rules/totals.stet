@@ -24,3 +24,11 @@ pub fn Totals.plus(self, other: Totals) -> Totals {
     cents: @cents + other.cents,
   }
 }
+
+pub fn Totals.minus(self, other: Totals) -> Totals {
+  Totals {
+    trap_days: @trap_days - other.trap_days,
+    grams: @grams - other.grams,
+    cents: @cents - other.cents,
+  }
+}

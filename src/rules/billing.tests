@@ -1,0 +1,50 @@
+import ./samples { day, entries, seen, two_failures }
+
+// Issues a bill, and returns its lines.
+fn issue(edit ledger: Ledger, date: Str) -> List<Text> {
+  drawn = next_bill(ledger, day(date), today: day("2025-12-31"))
+  _ = ledger.apply(:issue(drawn))
+  drawn.charges
+    .map(
+      (account, amount) => "{account.trap} {account.area}: {amount.trap_days} days, {amount.cents}"
+    )
+    .sorted()
+}
+
+test "a bill charges only for the days that no earlier one did" {
+  var ledger = two_failures()
+  expect issue(edit ledger, "2025-01-25") == ["T1 North: 10 days, 12830", "T2 South: 10 days, 3210"]
+  expect issue(edit ledger, "2025-01-26") == ["T1 North: 1 days, 1283", "T2 South: 1 days, 321"]
+  expect issue(edit ledger, "2025-01-26").is_empty()
+  expect ledger.bills.size == 2
+}
+
+test "a failure that's found after its onset was billed for is charged on the next bill" {
+  var ledger = two_failures()
+  _ = issue(edit ledger, "2025-01-25")
+  _ = ledger.apply(:correct("first", entries([("T3", seen("2025-01-01", :good))])))
+  _ = ledger.apply(:load("third", entries([("T3", seen("2025-02-10", :failed_open))])))
+  expect issue(edit ledger, "2025-01-25") == ["T3 North: 5 days, 6415"]
+}
+
+test "a correction moves a charge, and doesn't repeat it" {
+  var ledger = two_failures()
+  _ = issue(edit ledger, "2025-01-25")
+  _ = ledger.apply(:correct("second", entries([("T1", seen("2025-02-01", :failed_open, "East"))])))
+  expect issue(edit ledger, "2025-01-25")
+    == ["T1 East: 10 days, 12830", "T1 North: -10 days, -12830"]
+}
+
+test "a corrected price is billed as the difference" {
+  var ledger = two_failures()
+  _ = issue(edit ledger, "2025-01-25")
+  _ = ledger.apply(:set_price(day("2025-01-25"), 40))
+  expect issue(edit ledger, "2025-01-25") == ["T1 North: 0 days, 427", "T2 South: 0 days, 107"]
+}
+
+test "a bill can't be dated in the future, or before the last one" {
+  var ledger = two_failures()
+  expect issue(edit ledger, "2026-01-01") fails :in_future
+  _ = issue(edit ledger, "2025-12-31")
+  expect issue(edit ledger, "2025-12-30") fails :before_last_bill(day("2025-12-31"))
+}
