@@ -174,6 +174,41 @@ test "a correction of something that isn't there is refused" with scenarios {
   })
 }
 
+test "bills add up to the report, and a correction doesn't alter one that's issued" with scenarios {
+  with_ledger(two_failures, () => {
+    expect output("bill --to 2019-01-31") == "issued bill 1, to 2019-01-31\n"
+    expect output("bill --to 2019-01-31")
+      == "no change: there's nothing left to bill to 2019-01-31\n"
+    _ = output("strike second T2")
+    expect output("bill --to 2019-03-31") == "issued bill 2, to 2019-03-31\n"
+    expect output("show-bill 2") == """
+      trap,area,trap_days,steam_kg,cost
+      T1,North,59,25223.090,889.34
+      "T2","South","-15","-1603.155","-48.15"
+      total,,44,23619.935,841.19
+
+      """
+    expect output("bills") == """
+      bill,to,trap_days,steam_kg,cost
+      1,2019-01-31,31,8443.315,253.43
+      2,2019-03-31,44,23619.935,841.19
+
+      """
+    expect output("report --to 2019-03-31").ends_with("total,75,32063.250,1094.62\n")
+
+    expect refusal("bill --to 2019-03-30") == "the bills already run to 2019-03-31"
+    expect refusal("bill --to 2919-04-30") == "a bill can't charge for days that haven't come yet"
+    expect refusal("show-bill 0") == "there's no bill 0"
+    expect refusal("show-bill 3") == "there's no bill 3"
+  })
+}
+
+test "after a crash, billing again doesn't charge twice" with scenarios {
+  with_ledger(two_failures, () => check_all_or_nothing("books bill --to 2019-03-31", reads: [
+    "books bills",
+  ]))
+}
+
 test "after a crash, a correction is wholly made or absent" with scenarios {
   with_ledger(["load second second.csv"], () => {
     check_all_or_nothing("books correct second correction.csv", reads: ["books show second"])
@@ -190,22 +225,38 @@ test "after a crash, a round is wholly loaded or absent" with scenarios {
 
 // Commands that may run at the same time: each that writes, and one that reads.
 table Concurrent | command: Str {
-  load           | "books load second second.csv"
-  load_other     | "books load second first.csv"
-  price          | "books price 2019-01-01 30"
-  correct        | "books correct first correction.csv"
+  load           | "books load third correction.csv"
+  load_other     | "books load third first.csv"
+  price          | "books price 2019-01-01 35"
+  correct        | "books correct second correction.csv"
   strike         | "books strike first T1"
   withdraw       | "books withdraw first"
-  remove_price   | "books remove-price 2019-01-01"
-  rounds         | "books rounds"
+  remove_price   | "books remove-price 2019-03-01"
+  bill           | "books bill --to 2019-03-31"
+  longer_bill    | "books bill --to 2019-04-30"
+  report         | "books report --to 2019-03-31"
 }
+
+const state_reads: List<Text> = ["books rounds", "books prices", "books bills"]
 
 test "two commands at once act as if one ran after the other" (
   first: Concurrent,
   second: Concurrent,
 ) with scenarios {
+  set_time_limit(120s)
   with_ledger(
-    ["load first first.csv"],
-    () => check_concurrent(first.command, second.command, reads: ["books rounds", "books prices"]),
+    two_failures,
+    () => check_concurrent(first.command, second.command, reads: state_reads),
+  )
+}
+
+test "two bills at once don't charge for the same days" with scenarios {
+  with_ledger(
+    two_failures,
+    () => check_concurrent(
+      Concurrent.bill.command,
+      Concurrent.longer_bill.command,
+      reads: state_reads,
+    ),
   )
 }

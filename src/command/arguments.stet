@@ -25,6 +25,9 @@ pub type Command =
   | prices                                // list the prices
   | losses(Period)                        // list each run of days on which a trap lost steam
   | report(Report)                        // total the lost steam and its cost, billed or not
+  | bill(BillOptions)                     // charge for all the loss that hasn't been billed yet
+  | bills                                 // list the bills
+  | show_bill(number: Int)                // print a bill's charges
 
 pub Command is cli.Cli
 
@@ -50,6 +53,12 @@ pub Report is cli.Cli {
   trap as "--trap TAG",
   area as "--area NAME"
 }
+
+pub data BillOptions {
+  to: Date,  // the last day to charge for
+}
+
+pub BillOptions is cli.Cli { to as "--to DATE" }
 
 pub fn span(from: Date?, to: Date) -> Span {
   Span.through(from?.day_number() else calendar_start, to.day_number())

@@ -4,6 +4,8 @@ pub module
 import cli
 import error
 import io
+import time { Date }
+import rules/billing { BadBillDate }
 import rules/ledger { Change, Ledger, Outcome, Refusal, Round }
 import rules/losses
 import rules/prices { NoPrice }
@@ -25,6 +27,10 @@ pub fn run(folder: Path, command: Command) -> Text fails Failure {
       Refusal(refusal) => Failure.refused(explain(refusal))
       NoPrice(missing) =>
         Failure.refused("steam was lost on {tables.date(missing.day)}, but no price was in force")
+      BadBillDate(:in_future) =>
+        Failure.refused("a bill can't charge for days that haven't come yet")
+      BadBillDate(:before_last_bill(day)) =>
+        Failure.refused("the bills already run to {tables.date(day)}")
       io.Error(cause) => Failure.storage_failed(cause.unquoted())
       error.Error(cause) => Failure.storage_failed(cause.operator_message())
     }
@@ -52,6 +58,9 @@ fn carry_out(folder: Path, command: Command) -> Text {
     :losses(period) =>
       tables.loss_list(losses.losses(store.read(folder), span(period.from, period.to)))
     :report(asked) => total_losses(store.read(folder), asked)
+    :bill(options) => issue_bill(folder, options.to)
+    :bills => tables.bills(store.read(folder))
+    :show_bill(number) => show_bill(store.read(folder), number)
   }
 }
 
@@ -69,6 +78,25 @@ fn save(folder: Path, change: Change, done: Str) -> Text {
     :changed => "{done}\n"
     :already_so => "no change: the ledger has that already\n"
   }
+}
+
+fn issue_bill(folder: Path, to: Date) -> Text {
+  today = time.date(Clock.now()).day_number()
+  var number = 0
+  outcome = store.change(folder, ledger => {
+    number = ledger.bills.size + 1
+    :issue(billing.next_bill(ledger, to.day_number(), today))
+  })
+
+  match outcome {
+    :changed => "issued bill {number}, to {to}\n"
+    :already_so => "no change: there's nothing left to bill to {to}\n"
+  }
+}
+
+fn show_bill(ledger: Ledger, number: Int) -> Text {
+  if not (1 <= number <= ledger.bills.size) { fail Failure.refused("there's no bill {number}") }
+  tables.charges(ledger.bills[number - 1])
 }
 
 fn show(ledger: Ledger, round: Name) -> Text {

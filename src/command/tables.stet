@@ -1,6 +1,7 @@
 // Writes answers as CSV.
 import csv
 import time
+import rules/bill { Bill }
 import rules/days { Day }
 import rules/ledger { Ledger, Round }
 import rules/losses { Loss }
@@ -41,12 +42,31 @@ pub fn loss_list(found: [Loss]) -> Text {
   out.take_text()
 }
 
+pub fn bills(ledger: Ledger) -> Text {
+  var out = begin(["bill", "to", "trap_days", "steam_kg", "cost"])
+  for at, issued in ledger.bills {
+    labels: List<Text> = ["{at + 1}", date(issued.last_day)]
+    out.write_row(labels + amounts(totals.sum(issued.charges.values())))
+  }
+
+  out.take_text()
+}
+
+pub fn charges(issued: Bill) -> Text {
+  rows = issued.charges.map((account, amount) => Row {
+    labels: [account.trap, account.area],
+    totals: amount,
+  })
+
+  totaled([:trap, :area], rows.sorted_by(row => row.labels))
+}
+
 // The rows, and then their total.
 pub fn totaled(by: [Grouping], rows: [Row]) -> Text {
   var out = begin(by.map(grouping => Text(grouping.name)) + ["trap_days", "steam_kg", "cost"])
   for row in rows { out.write_row(row.labels + amounts(row.totals)) }
   labels = List.filled_by(by.size, at => Text(if at == 0 { "total" } else { "" }))
-  out.write_row(labels + amounts(report.total(rows)))
+  out.write_row(labels + amounts(totals.sum(rows.map(row => row.totals))))
   out.take_text()
 }
 
@@ -66,8 +86,8 @@ fn begin(header: [Text]) -> csv.Writer {
   out
 }
 
-fn amounts(totals: Totals) -> List<Text> {
-  ["{totals.trap_days}", decimal(totals.grams, 3), decimal(totals.cents, 2)]
+fn amounts(amount: Totals) -> List<Text> {
+  ["{amount.trap_days}", decimal(amount.grams, 3), decimal(amount.cents, 2)]
 }
 
 // Writes a count of small units as large ones. A total may be too large for a Decimal.

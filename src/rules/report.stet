@@ -26,12 +26,6 @@ pub fn rows(ledger: Ledger, query: Query) -> List<Row> fails NoPrice {
   groups.keys().sorted().map(labels => Row { labels, totals: groups[labels] })
 }
 
-pub fn total(rows: [Row]) -> Totals {
-  var sum = Totals {}
-  for row in rows { sum = sum.plus(row.totals) }
-  sum
-}
-
 fn Query.selects(self, loss: Loss) -> Bool {
   (@trap is none or @trap == loss.trap) and (@area is none or @area == loss.survey.area)
 }

@@ -47,5 +47,5 @@ test "the worst trap can blow for the whole calendar at the highest price" {
   ledger = ledger_of([:set_price(worst.day, 1_000_000_000), :load("R", entries([("T", worst)]))])
   found = rows(ledger, Query { period: period("0000-01-01", "9999-12-31"), by: [:year] })
   expect found.size == 10_000
-  expect total(found).cents == i128(3_652_425) * 2_080_805_064_000_000
+  expect totals.sum(found.map(row => row.totals)).cents == i128(3_652_425) * 2_080_805_064_000_000
 }

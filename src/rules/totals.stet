@@ -32,3 +32,9 @@ pub fn Totals.minus(self, other: Totals) -> Totals {
     cents: @cents - other.cents,
   }
 }
+
+pub fn sum(amounts: [Totals]) -> Totals {
+  var total = Totals {}
+  for amount in amounts { total = total.plus(amount) }
+  total
+}
