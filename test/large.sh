@@ -1,0 +1,38 @@
+#!/bin/sh
+# A large site: 10,000 traps, surveyed twice a year for 15 years, with a new price each year.
+set -eu
+
+for year in $(seq 2005 2019); do
+  "$PROGRAM" books price "$year-01-01" "$((year - 1980)).50" > /dev/null
+  for month in 03 09; do
+    awk -v year="$year" -v month="$month" 'BEGIN {
+      srand(year * 100 + month)
+      split("failed_open leaking failed_closed", failures)
+      print "trap,date,area,orifice_mm,pressure_barg,condition"
+      for (trap = 1; trap <= 10000; trap++) {
+        condition = rand() < 0.8 ? "good" : failures[1 + int(rand() * 3)]
+        printf "T%d,%d-%s-%02d,Area %d,%.1f,%d,%s\n",
+          trap, year, month, 1 + trap % 28, trap % 40, 2 + trap % 50 / 10, 1 + trap % 17, condition
+      }
+    }' > round.csv
+    "$PROGRAM" books load "$year-$month" round.csv > /dev/null
+  done
+
+  # Each year's spring round finds onsets in the year that was billed before.
+  "$PROGRAM" books bill --to "$year-12-31" > /dev/null
+done
+
+"$PROGRAM" books correct 2010-03 round.csv > /dev/null
+"$PROGRAM" books bill --to 2019-12-31 > /dev/null
+
+# The bills and each kind of report have to agree on the trap-days, grams and cents.
+billed=$("$PROGRAM" books bills | tr -d '".' | awk -F, '
+  NR > 1 { days += $3; grams += $4; cents += $5 }
+  END { printf "total,%.0f,%.0f,%.0f", days, grams, cents }')
+for by in trap area month; do
+  reported=$("$PROGRAM" books report --to 2019-12-31 --by "$by" | tail -n 1 | tr -d .)
+  if [ "$reported" != "$billed" ]; then
+    echo "by $by, the report has $reported, but the bills have $billed"
+    exit 1
+  fi
+done
