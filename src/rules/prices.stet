@@ -36,12 +36,22 @@ pub fn Prices.remove(edit self, day: Day) -> Bool {
 
 // What it costs to lose `grams` on each of these days.
 pub fn Prices.cents_for(self, days: Span, grams: DailyGrams) -> i128 fails NoPrice {
+  claim fails == (days.size() > 0 and price_on(@changes, days.start) is none)
+  claim if succeeds {
+    result == cents_by_day(@changes, days.start, days.end, grams)
+  }
+
   var cents: i128 = 0, day = days.start
   while day < days.end {
+    invariant days.start <= day <= days.end
+    invariant day == days.start or price_on(@changes, days.start) is not none
+    invariant cents == cents_by_day(@changes, days.start, day, grams)
+
     next = @count_through(day)
     if next == 0 { fail NoPrice { day } }
 
     end = if next < @changes.size { min(@changes[next].day, days.end) } else { days.end }
+    proof at_one_price(@changes, next - 1, days.start, day, end, grams)
     cents += i128(end - day) * daily_cents(grams, @changes[next - 1].price)
     day = end
   }
@@ -52,4 +62,73 @@ pub fn Prices.cents_for(self, days: Span, grams: DailyGrams) -> i128 fails NoPri
 // Counts the changes that are on or before `day`. The last of them is in force.
 fn Prices.count_through(self, day: Int) -> Int {
   @changes.partition_point(change => change.day <= day)
+}
+
+// The price that's in force on a day is the last that was set on or before it.
+spec fn price_on(changes: [PriceChange], day: Int) -> Price? {
+  claim (result is none) == every change in changes { change.day > day }
+
+  latest = changes.last() else return none
+  if latest.day <= day { latest.price } else { price_on(changes[..changes.size - 1], day) }
+}
+
+// The cost of the days from `start` up to `end`, taken one at a time.
+spec fn cents_by_day(changes: [PriceChange], start: Int, end: Int, grams: DailyGrams) -> Int {
+  decreases max(end - start, 0)
+
+  if end <= start { return 0 }
+  cents_by_day(changes, start, end - 1, grams)
+    + daily_cents(grams, price_on(changes, end - 1) else 0)
+}
+
+proof fn is_in_force(changes: [PriceChange], at: Int, day: Int) {
+  require 0 <= at < changes.size and changes[at].day <= day
+  require every later in at + 1..changes.size { changes[later].day > day }
+
+  claim price_on(changes, day) == changes[at].price
+
+  if at < changes.size - 1 { is_in_force(changes[..changes.size - 1], at, day) }
+}
+
+// A run of days at one price costs their number times one day's cost.
+proof fn at_one_price(
+  changes: [PriceChange],
+  at: Int,
+  start: Int,
+  from: Int,
+  end: Int,
+  grams: DailyGrams,
+) {
+  require 0 <= at < changes.size and start <= from <= end and changes[at].day <= from
+  require every later in at + 1..changes.size { changes[later].day >= end }
+
+  claim cents_by_day(changes, start, end, grams)
+    == cents_by_day(changes, start, from, grams)
+      + (end - from) * daily_cents(grams, changes[at].price)
+
+  decreases end - from
+
+  if from < end {
+    is_in_force(changes, at, end - 1)
+    at_one_price(changes, at, start, from, end - 1, grams)
+  }
+}
+
+// Cutting a run of days in two doesn't change what it costs.
+pub proof fn cutting_keeps_the_cost(
+  prices: Prices,
+  start: Int,
+  cut: Int,
+  end: Int,
+  grams: DailyGrams,
+) {
+  require start <= cut <= end
+
+  claim cents_by_day(prices.changes, start, cut, grams)
+      + cents_by_day(prices.changes, cut, end, grams)
+    == cents_by_day(prices.changes, start, end, grams)
+
+  decreases end - cut
+
+  if cut < end { cutting_keeps_the_cost(prices, start, cut, end - 1, grams) }
 }

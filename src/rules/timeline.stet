@@ -22,26 +22,69 @@ pub data Finding { survey: Survey, days: Span }
 
 // Divides a period among one trap's surveys, which may be in any order.
 pub fn findings(take surveys: List<Survey>, period: Span) -> List<Finding> {
-  // On one day, a good survey comes last, since it's the test after a repair.
-  surveys.sort_by(survey => 2 * survey.day + if survey.condition is :good { 1 } else { 0 })
+  // No day belongs to two findings, and none is outside the period.
+  claim every later in 0..result.size {
+    every earlier in 0..later { result[earlier].days.end <= result[later].days.start }
+  }
+
+  claim every found in result {
+    every day: Int {
+      if found.days.has(day) { period.has(day) }
+    }
+  }
+
+  // A failure never reaches back past a good survey, or goes on after one.
+  claim every found in result {
+    every other in old surveys {
+      if found.survey.condition is not :good
+          and other.condition is :good
+          and found.days.size() > 0 {
+        if other.day < found.survey.day {
+          other.day <= found.days.start
+        } else {
+          found.days.end <= other.day
+        }
+      }
+    }
+  }
+
+  surveys.sort_by(survey => position(survey))
   divide(surveys, period)
+}
+
+// On one day, a good survey comes last, since it's the test after a repair.
+fn position(survey: Survey) -> Int {
+  2 * survey.day + if survey.condition is :good { 1 } else { 0 }
 }
 
 // Each finding stands until the next one starts, and the last stands for good.
 fn divide(history: [Survey], period: Span) -> List<Finding> {
-  var found = List<Finding>()
-  for at, survey in history {
-    start = first_day(history, at)
-    end: Edge = if at + 1 < history.size {
-      first_day(history, at + 1)
-    } else {
-      max(start, period.end)
-    }
-
-    found.push(Finding { survey, days: Span { start, end }.overlap(period) })
+  proved require every later in 0..history.size {
+    every earlier in 0..later { position(history[earlier]) <= position(history[later]) }
   }
 
-  found
+  claim result.size == history.size
+  claim every at in 0..history.size { result[at] == finding(history, at, period) }
+
+  // A failure that follows a good survey is charged from its onset, if that's in the period.
+  claim every at in 1..history.size {
+    if history[at - 1].condition is :good and history[at].condition is not :good {
+      result[at].days.start == max(onset(history[at - 1].day, history[at].day), period.start)
+    }
+  }
+
+  List.filled_by(history.size, at => finding(history, at, period))
+}
+
+fn finding(history: [Survey], at: Int, period: Span) -> Finding {
+  start = first_day(history, at)
+  end: Edge = if at + 1 < history.size {
+    first_day(history, at + 1)
+  } else {
+    max(start, period.end)
+  }
+
+  Finding { survey: history[at], days: Span { start, end }.overlap(period) }
 }
 
 // A failure is dated back toward the survey before it. A repair isn't, since traps don't mend
