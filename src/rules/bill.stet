@@ -17,14 +17,65 @@ pub data Bill { last_day: Day, charges: Amounts }
 
 // Returns what's still to be charged, or credited, once `bills` are taken from what's owed.
 pub fn unbilled(take owed: Amounts, bills: [Bill]) -> Amounts {
-  for bill in bills { deduct(edit owed, bill.charges) }
+  // With this, the bills come to exactly what's owed, on every account.
+  claim every account: Account {
+    every measure: Measure {
+      charged(bills, account, measure) + amount(result, account, measure)
+        == amount(old owed, account, measure)
+    }
+  }
+
+  // Nobody gets a line for nothing.
+  claim every _, left in result { left != Totals {} }
+
+  for at, bill in bills {
+    invariant every account: Account {
+      every measure: Measure {
+        charged(bills[..at], account, measure) + amount(owed, account, measure)
+          == amount(old owed, account, measure)
+      }
+    }
+
+    deduct(edit owed, bill.charges)
+  }
+
   owed.retain((_, left) => left != Totals {})
   owed
 }
 
 fn deduct(edit owed: Amounts, charges: Amounts) {
-  for account, charged in charges {
-    edit left = owed.get_or_insert(account, Totals {})
-    left = left.minus(charged)
+  claim every account: Account {
+    every measure: Measure {
+      amount(owed, account, measure)
+        == amount(old owed, account, measure) - amount(charges, account, measure)
+    }
   }
+
+  for account, charge in charges {
+    invariant every other: Account {
+      every measure: Measure {
+        amount(owed, other, measure)
+          == amount(old owed, other, measure)
+            - if _rest.has(other) { 0 } else { amount(charges, other, measure) }
+      }
+    }
+
+    edit left = owed.get_or_insert(account, Totals {})
+    left = left.minus(charge)
+  }
+}
+
+type Measure = trap_days | grams | cents
+
+spec fn amount(amounts: Amounts, account: Account, measure: Measure) -> Int {
+  totals = amounts.get(account) else return 0
+  match measure {
+    :trap_days => totals.trap_days
+    :grams => totals.grams
+    :cents => totals.cents
+  }
+}
+
+spec fn charged(bills: [Bill], account: Account, measure: Measure) -> Int {
+  bills.sum(bill => amount(bill.charges, account, measure))
 }

@@ -42,6 +42,13 @@ pub type Ledger {
 pub fn Ledger.new() -> Ledger { Ledger {} }
 
 pub fn Ledger.apply(edit self, take change: Change) -> Outcome fails Refusal {
+  // A change that isn't made, and so isn't saved, leaves no trace.
+  claim if fails or result is :already_so { identical(self, old self) }
+
+  // A bill that has been issued is never altered or lost.
+  claim @bills.size >= (old @bills).size
+    and identical(@bills[..(old @bills).size], (old @bills)[..])
+
   match take change {
     :load(round, entries) => @load(round, entries)
     :correct(round, entries) => @correct(round, entries)
@@ -64,6 +71,18 @@ fn Ledger.load(edit self, round: Name, take entries: Round) -> Outcome {
 }
 
 fn Ledger.correct(edit self, round: Name, entries: Round) -> Outcome {
+  // The round is as if it had been loaded with these entries in it, and no other round is touched.
+  claim fails == not (old @rounds).has(round)
+  claim if succeeds {
+    @rounds.has(round) and every trap: Name {
+      @rounds[round].get(trap) == (entries.get(trap) else (old @rounds)[round].get(trap))
+    }
+  }
+
+  claim every other: Name {
+    other == round or identical(@rounds.get(other), (old @rounds).get(other))
+  }
+
   edit loaded = @rounds.get(round) else fail Refusal.no_round(round)
   if entries.all((trap, entry) => loaded.get(trap) == entry) { return :already_so }
   for trap, entry in entries { loaded[trap] = entry }

@@ -21,8 +21,7 @@ pub fn has_ledger(folder: Path) -> Bool {
   io.exists("{folder}/{log_name}.0") or io.exists("{folder}/{log_name}.1")
 }
 
-// Returns the ledger as it stands, and writes nothing. The cause of a failure is :missing if the
-// folder has no ledger.
+// Returns the ledger as it stands, and writes nothing.
 pub fn read(folder: Path) -> Ledger {
   in_turn(() => {
     var ledger = Ledger.new()
@@ -35,6 +34,10 @@ pub fn read(folder: Path) -> Ledger {
 // the ledger meanwhile. It starts a ledger if the folder has none. The log stays locked until the
 // program ends, so a run can call this only once.
 pub fn change<E>(folder: Path, decide: fn(Ledger) -> Change fails E) -> Outcome {
+  // A change is a single record, and is only reported as made once the log has confirmed it.
+  claim wal.BlockingLog.append.calls.size <= 1 except [decide]
+  claim if succeeds and result is :changed { wal.BlockingLog.append returned _ }
+
   var (ledger, log) = in_turn(() => open(folder))
   wanted = decide(ledger)
   record = bytes.encode(wanted)
