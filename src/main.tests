@@ -148,7 +148,7 @@ test "a report that can't be right is refused" with scenarios {
 test "totals after corrections equal those of the corrected rounds, loaded fresh" with scenarios {
   with_ledger(two_failures, () => {
     expect output("correct second correction.csv")
-      == "corrected second: 2 entries, from 2019-02-11 to 2019-02-11\n"
+      == "corrected second: 2 entries, from 2019-02-11 to 2019-02-11, of which 1 new\n"
     expect output("strike first T2") == "struck T2 from first\n"
     expect output("remove-price 2019-03-01") == "removed the price from 2019-03-01\n"
     _ = output("load mistake second.csv")

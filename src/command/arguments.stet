@@ -41,7 +41,7 @@ pub Period is cli.Cli { from as "--from DATE", to as "--to DATE" }
 pub data Report {
   from: Date?,         // the first day, if not the beginning
   to: Date,            // the last day
-  by: List<Grouping>,  // what to total by, which may be repeated (the default is trap)
+  by: List<Grouping>,  // what to total by, if not trap
   trap: Name?,         // only this trap
   area: Name?,         // only this area
 } where from is not some(first) or first <= to, "--from is after --to"

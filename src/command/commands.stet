@@ -68,13 +68,27 @@ fn load(folder: Path, round: Name, entries: Round) -> Text {
   save(folder, :load(round, entries), "loaded {round}: {describe(entries)}")
 }
 
+// It says how many entries were added, since a mistyped tag adds one in place of replacing it.
 fn correct(folder: Path, round: Name, entries: Round) -> Text {
-  save(folder, :correct(round, entries), "corrected {round}: {describe(entries)}")
+  var added = 0
+  outcome = store.change(folder, ledger => {
+    if ledger.rounds.get(round) is some(loaded) {
+      added = entries.count((trap, _) => not loaded.has(trap))
+    }
+
+    :correct(round, entries)
+  })
+
+  confirm(outcome, "corrected {round}: {describe(entries)}, of which {added} new")
 }
 
 // Makes a change, and returns the line that confirms it.
 fn save(folder: Path, change: Change, done: Str) -> Text {
-  match store.change(folder, _ => change) {
+  confirm(store.change(folder, _ => change), done)
+}
+
+fn confirm(outcome: Outcome, done: Str) -> Text {
+  match outcome {
     :changed => "{done}\n"
     :already_so => "no change: the ledger has that already\n"
   }

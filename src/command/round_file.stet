@@ -55,7 +55,8 @@ fn read_rows(text: Str) -> Round {
 
 // Writes a round in order of its traps, as `parse` reads it.
 pub fn format(entries: Round) -> Text {
-  var out = csv.Writer.for_people(',', line_ending: :lf)
+  // A spreadsheet would turn the tag 007 into 7, which is another trap.
+  var out = csv.Writer.for_people(',', [:words, :general, :words], line_ending: :lf)
   out.write_header<Row>()
   for trap in entries.keys().sorted() {
     entry = entries[trap]

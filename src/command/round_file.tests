@@ -26,6 +26,12 @@ test "a faulty row is refused, with its line" {
   expect problem("T1,2025-02-01,A,3\n").starts_with("a row has a different number of cells")
 }
 
+test "a tag that looks like a number is marked, so that a spreadsheet keeps it" {
+  entries = parse("{header}007,2025-02-01,A,3,7,good\n")
+  expect format(entries).contains("'007")
+  expect parse(format(entries)).keys() == ["007"]
+}
+
 test "a round that's written reads back the same" (entries: Round) {
   if not entries.is_empty() { expect parse(format(entries)) == entries }
 }
