@@ -4,6 +4,7 @@ stet 55 sha384:26ddffcae810c9e652173bd82c143449b901fbec22662ef3d37be99e9c436ea6b
 limits src/main.stet
   may read args
   may edit $1
+  only src/storage/ may use files except files.read
 
 // The billing rules can import nothing else of this program's, so they can be reviewed alone.
 folder src/rules restricted
