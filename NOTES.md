@@ -33,3 +33,19 @@ Each has the answer that the program takes today.
   Everything else is a sum of those.
 - A trap that's both failed and good on one day was found failed and then repaired. Other surveys of
   one trap on one day are taken in the order of their rounds' names.
+- Names of traps, areas and rounds are one line of text, and are compared exactly, so T1 isn't t1.
+- An orifice is over 0 and at most 100 mm, to three places. A pressure is from 0 to 350 bar gauge,
+  and a price from 0 to a billion, each to two places.
+- A file is UTF-8 with commas. Its columns may be in any order, other columns are ignored, and cells
+  are trimmed. It's refused whole if it has a faulty row, a trap that's listed twice or no entries.
+- Loading a round again changes nothing if its entries are the same, and is refused if they differ.
+- Striking a round's last entry removes the round. Removing what isn't there is refused.
+- A report or a bill is refused if it covers a day of loss from before the first price.
+- A report is refused if no round has its `--trap` or its `--area`.
+- A bill's date can't be after today in UTC, or before the last bill's. A bill with no charges isn't
+  issued.
+- A command that changes the ledger waits up to a minute for another that's doing so.
+- A ledger whose log is damaged is refused. But damage to just the newest record, soon after a crash,
+  can look like a write that was cut off, and that change is then absent.
+- In CSV that's printed, a cell that a spreadsheet would run as a formula begins with ', and in `show`
+  so does a name such as 007. `load` and `correct` take those marks off.
