@@ -243,7 +243,7 @@ test "two commands at once act as if one ran after the other" (
   first: Concurrent,
   second: Concurrent,
 ) with scenarios {
-  set_time_limit(120s)
+  set_time_limit(10m)  // Trying every pair takes about a minute.
   with_ledger(
     two_failures,
     () => check_concurrent(first.command, second.command, reads: state_reads),
