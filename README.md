@@ -58,8 +58,13 @@ total,,60,17377.230,521.40
 | `rounds`, `show ROUND`, `prices`, `bills`, `show-bill NUMBER` | Print what the ledger holds, as CSV. |
 
 It exits with 1 if it refuses a command, 2 for a wrong command line, 3 if the ledger's files can't be
-read or written, and 4 if its output was lost. After a crash or a 3, run the command again: no change
-is made twice.
+read or written or are damaged, and 4 if its output was lost. After a crash or a 3, run the command
+again: no change is made twice.
+
+To back a ledger up, copy its whole folder while no command is changing it. changes.count says how
+many changes the log has to hold, so a copy that was cut short is refused. If there's no better copy,
+you can accept the loss by writing a lower number there, as in `echo 0 > plant/changes.count`. Any
+bills that were lost will then be charged again.
 
 Every command reads the whole ledger. With 10,000 traps and 30 rounds, each takes under a second.
 

@@ -1,6 +1,7 @@
 // These tests run the real main on a simulated machine.
 import server/scenarios {
-  check_all_or_nothing, check_concurrent, read_file_bytes, run_command, write_file,
+  check_all_or_nothing, check_concurrent, read_file, read_file_bytes, remove_file, run_command,
+  write_file,
 }
 
 const header = "trap,date,area,orifice_mm,pressure_barg,condition\n"
@@ -220,6 +221,98 @@ test "after a crash, a round is wholly loaded or absent" with scenarios {
     check_all_or_nothing("books load second second.csv", reads: [
       "books rounds", "books show first", "books show second",
     ])
+  })
+}
+
+// Five changes, of which the last two are bills.
+const billed_twice: [Str] = [
+  "load first first.csv",
+  "load second second.csv",
+  "price 2019-01-01 30",
+  "bill --to 2019-01-31",
+  "bill --to 2019-02-28",
+]
+
+// The ledger's log, without the spare room at its end.
+fn log_records() -> List<u8> {
+  var log = read_file_bytes("books/changes.0") else panic("there's a ledger")
+  while log.last() == 0 { _ = log.pop() }
+  log
+}
+
+// Why the ledger can't be used. Every command has to exit with 3, even after one that writes.
+fn damage() -> Text {
+  commands: [Str] = ["bills", "bill --to 2019-03-31", "load third first.csv", "rounds"]
+  runs = commands.map(command => run_command("books {command}"))
+  for ran in runs { expect (ran.exit_code, ran.stdout) == (3, "") }
+  runs[0].stderr.trim_prefix("trap-ledger: ").trim_suffix("\n")
+}
+
+test "a log that's cut in half is refused, and its days aren't billed again" with scenarios {
+  with_ledger(billed_twice, () => {
+    log = log_records()
+    write_file("books/changes.0", log[..log.size / 2])
+    expect damage() == "the ledger is damaged: its log has 2 of its 5 changes"
+
+    // The owner may accept the loss, as README.md says.
+    write_file("books/changes.count", "2\n")
+    expect output("show second") == second_round
+  })
+}
+
+test "a copy that lacks the count is refused" with scenarios {
+  with_ledger(billed_twice, () => {
+    log = log_records()
+    write_file("books/changes.0", log[..log.size / 2])
+    remove_file("books/changes.count")
+    expect damage() == "the ledger is damaged: changes.count is missing"
+  })
+}
+
+test "a copy that has only some of the files is refused" with scenarios {
+  with_ledger(billed_twice, () => {
+    lost: List<Text> = each(["0"], ["0", "1"], ["0", "count"], ["1", "count"])
+    for ending in lost { remove_file("books/changes.{ending}") }
+    _ = damage()
+  })
+}
+
+test "a count that's cut short is refused" with scenarios {
+  with_ledger(billed_twice, () => {
+    write_file("books/changes.count", each("", "5"))
+    expect damage() == "changes.count is damaged"
+  })
+}
+
+test "a change that a crash left uncounted is kept, and counted when it's run again"
+    with scenarios {
+  with_ledger(billed_twice, () => {
+    bills = output("bills")
+    write_file("books/changes.count", "4\n")
+    expect output("bills") == bills
+    expect output("bill --to 2019-02-28").starts_with("no change")
+    expect read_file("books/changes.count") == "5\n"
+  })
+}
+
+// The log of a ledger from before there were counts, with every kind of change.
+const old_log: [u8] = embed "samples/uncounted.log"
+
+test "a ledger from before there were counts is read, and gets one" with scenarios {
+  with_ledger([], () => {
+    write_file("books/changes.0", old_log)
+    write_file("books/changes.1", "\n{"-".repeat(62)}\n")
+    expect output("show first") == "{header}T1,2019-01-01,North,3.000,7.00,good\n"
+    expect output("prices") == "from,price_per_tonne\n2019-01-01,30.00\n"
+
+    expect output("bill --to 2019-02-01") == "issued bill 2, to 2019-02-01\n"
+    expect read_file("books/changes.count") == "11\n"
+    expect output("bills") == """
+      bill,to,trap_days,steam_kg,cost
+      1,2019-01-31,16,6840.160,205.28
+      2,2019-02-01,1,427.510,12.83
+
+      """
   })
 }
 

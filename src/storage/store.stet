@@ -10,6 +10,7 @@ import io
 import tasks
 import rules/ledger { Change, Ledger, Outcome }
 import server/wal
+import ./record_count
 
 const log_name = "changes"
 
@@ -17,16 +18,25 @@ const log_name = "changes"
 const patience = 1m
 const retry_delay = 20ms
 
+// Each record begins with this, to show that the log has a count beside it. Those from before there
+// were counts don't, so that a ledger from then can still be opened.
+const counted_mark = "counted:"
+
 pub fn has_ledger(folder: Path) -> Bool {
-  io.exists("{folder}/{log_name}.0") or io.exists("{folder}/{log_name}.1")
+  io.exists("{folder}/{log_name}.0")
+    or io.exists("{folder}/{log_name}.1")
+    or record_count.exists(folder)
 }
 
 // Returns the ledger as it stands, and writes nothing.
 pub fn read(folder: Path) -> Ledger {
   in_turn(() => {
-    var ledger = Ledger.new()
-    wal.read(folder, log_name, record => replay(edit ledger, record))
-    ledger
+    // The count is read first, since another run may add to the log and raise it meanwhile.
+    count = record_count.read(folder)
+    var replay = Replay {}
+    wal.read(folder, log_name, record => replay.add(record))
+    replay.check_whole(folder, count)
+    replay.ledger
   })
 }
 
@@ -34,36 +44,74 @@ pub fn read(folder: Path) -> Ledger {
 // the ledger meanwhile. It starts a ledger if the folder has none. The log stays locked until the
 // program ends, so a run can call this only once.
 pub fn change<E>(folder: Path, decide: fn(Ledger) -> Change fails E) -> Outcome {
-  // A change is a single record, and is only reported as made once the log has confirmed it.
+  // A change is a single record, and is only reported as made once the log has confirmed it and it
+  // has been counted.
   claim wal.BlockingLog.append.calls.size <= 1 except [decide]
   claim if succeeds and result is :changed { wal.BlockingLog.append returned _ }
+  claim if succeeds {
+    after wal.BlockingLog.append returned _ { record_count.save returned _ }
+  } except [decide]
 
-  var (ledger, log) = in_turn(() => open(folder))
-  wanted = decide(ledger)
-  record = bytes.encode(wanted)
+  var (replay, log) = in_turn(() => open(folder))
+  wanted = decide(replay.ledger)
+  record = concat([counted_mark, bytes.encode(wanted)])
 
   // The change is applied first, so that the log never holds one that a replay would refuse.
-  outcome = ledger.apply(wanted)
-  if outcome is :changed { log.append(record) }
+  outcome = replay.ledger.apply(wanted)
+  if outcome is :changed {
+    log.append(record)
+    record_count.save(folder, replay.records + 1)
+  }
+
   outcome
 }
 
-fn open(folder: Path) -> (Ledger, wal.BlockingLog) {
-  var ledger = Ledger.new()
-  log = wal.open_blocking(folder, log_name, record => replay(edit ledger, record))
+fn open(folder: Path) -> (Replay, wal.BlockingLog) {
+  var replay = Replay {}
+  log = wal.open_blocking(folder, log_name, record => replay.add(record))
+  count = record_count.read(folder)
+  replay.check_whole(folder, count)
 
   // A record that a crashed run left may not be on disk yet, so it can't be reported as saved.
   if not log.is_ok() {
     fail error.other("the disk has no room to recover the ledger")
   }
 
-  (ledger, log)
+  // A new ledger has no count yet, and a run that crashed may not have counted its record.
+  if count != replay.records { record_count.save(folder, replay.records) }
+
+  (replay, log)
 }
 
-fn replay(edit ledger: Ledger, record: [u8]) -> Bool {
-  saved = bytes.try_decode<Change>(record) else return false
-  _ = ledger.apply(saved) catch _ { return false }
+// What the log's records come to.
+type Replay { ledger: Ledger = Ledger.new(), records: Int = 0, needs_count: Bool = false }
+
+// Returns false if the record isn't a change that the ledger accepts.
+fn Replay.add(edit self, record: [u8]) -> Bool {
+  unmarked = record.strip_prefix(counted_mark)
+  saved = bytes.try_decode<Change>(unmarked else record) else return false
+  _ = @ledger.apply(saved) catch _ { return false }
+  @records += 1
+  if unmarked is not none { @needs_count = true }
   true
+}
+
+// Fails if the log has lost records, or the count that would show it.
+fn Replay.check_whole(self, folder: Path, count: Int?) {
+  claim if succeeds and count is some(expected) { @records >= expected }
+
+  if count is some(expected) and @records < expected {
+    fail error.new_with_cause(
+      500,
+      "the ledger is damaged: its log has {@records} of its {expected} changes",
+      :damaged,
+    )
+  }
+
+  // This looks again, since another run may have made the first count while the log was read.
+  if count is none and @needs_count and not record_count.exists(folder) {
+    fail error.new_with_cause(500, "the ledger is damaged: changes.count is missing", :damaged)
+  }
 }
 
 fn in_turn<T>(attempt: fn() -> T fails error.Error) -> T {

@@ -17,3 +17,41 @@ test "a record that isn't a change is damage, and isn't skipped" {
   log.append("not a change")
   expect read("books") fails error.Error { cause: :damaged, .. }
 }
+
+// Makes each change as a separate run would, and returns the log without its spare room.
+fn log_of_prices(count: Int) -> List<u8> {
+  for day in 0..count {
+    _ = change("books", _ => :set_price(day, 30))
+    Disk.kill_process()
+  }
+
+  var log = Fs.files["books/changes.0"]
+  while log.last() == 0 { _ = log.pop() }
+  log
+}
+
+test "wherever the log is cut, it's refused or has every change" {
+  log = log_of_prices(3)
+  for size in 0..=log.size {
+    Fs.files["books/changes.0"] = copy log[..size]
+    found = read("books") catch error.Error { cause: :damaged, .. } {
+      expect size < log.size
+      continue
+    }
+
+    expect found.prices.changes.size == 3
+  }
+}
+
+test "whichever byte of the log is changed, it's refused or reads the same" {
+  log = log_of_prices(3)
+  is_zeroed = each(true, false)
+  whole = read("books").prices.changes
+  for at in 0..log.size {
+    var damaged = copy log
+    damaged[at] = if is_zeroed { 0 } else { log[at] ^ 1 }
+    Fs.files["books/changes.0"] = damaged
+    found = read("books") catch error.Error { cause: :damaged, .. } { continue }
+    expect found.prices.changes == whole
+  }
+}
