@@ -224,6 +224,29 @@ test "after a crash, a round is wholly loaded or absent" with scenarios {
   })
 }
 
+test "after a crash, the load that starts a ledger is whole or absent" with scenarios {
+  with_ledger([], () => {
+    check_all_or_nothing("books load first first.csv", reads: ["books rounds", "books show first"])
+  })
+}
+
+test "after a crash, the price that starts a ledger is set or absent" with scenarios {
+  with_ledger([], () => check_all_or_nothing("books price 2019-01-01 30", reads: ["books prices"]))
+}
+
+test "after a crash, a price or a removal is wholly made or absent" with scenarios {
+  (command, shown_by) = each(
+    ("strike second T1", "show second"),
+    ("withdraw second", "rounds"),
+    ("price 2019-01-01 35", "prices"),
+    ("remove-price 2019-03-01", "prices"),
+  )
+
+  with_ledger(two_failures, () => {
+    check_all_or_nothing("books {command}", reads: ["books {shown_by}"])
+  })
+}
+
 // Five changes, of which the last two are bills.
 const billed_twice: [Str] = [
   "load first first.csv",
@@ -352,4 +375,10 @@ test "two bills at once don't charge for the same days" with scenarios {
       reads: state_reads,
     ),
   )
+}
+
+test "a command that runs while a ledger is being started sees all of it or none" with scenarios {
+  (load, other) = ("books load first first.csv", each("books rounds", "books price 2019-01-01 30"))
+  (first, second) = each((load, other), (other, load))
+  with_ledger([], () => check_concurrent(first, second, reads: state_reads))
 }

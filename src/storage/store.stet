@@ -22,11 +22,23 @@ const retry_delay = 20ms
 // were counts don't, so that a ledger from then can still be opened.
 const counted_mark = "counted:"
 
+// A ledger begins with its first change, so the empty log that a crash may leave isn't one.
 pub fn has_ledger(folder: Path) -> Bool {
-  io.exists("{folder}/{log_name}.0")
-    or io.exists("{folder}/{log_name}.1")
-    or record_count.exists(folder)
+  if record_count.read(folder) is some(count) and count > 0 { return true }
+  if is_blank("{folder}/{log_name}.0") and is_blank("{folder}/{log_name}.1") { return false }
+
+  in_turn(() => {
+    var has_record = false
+    wal.read(folder, log_name, _ => {
+      has_record = true
+      true
+    })
+
+    has_record
+  })
 }
+
+fn is_blank(file: Path) -> Bool { io.stat(file) is not some(found) or found.size == 0 }
 
 // Returns the ledger as it stands, and writes nothing.
 pub fn read(folder: Path) -> Ledger {
