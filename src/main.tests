@@ -1,7 +1,7 @@
 // These tests run the real main on a simulated machine.
 import server/scenarios {
   check_all_or_nothing, check_concurrent, read_file, read_file_bytes, remove_file, run_command,
-  write_file,
+  set_disk_fault, write_file,
 }
 
 const header = "trap,date,area,orifice_mm,pressure_barg,condition\n"
@@ -244,6 +244,19 @@ test "after a crash, a price or a removal is wholly made or absent" with scenari
 
   with_ledger(two_failures, () => {
     check_all_or_nothing("books {command}", reads: ["books {shown_by}"])
+  })
+}
+
+test "a change that the disk won't take exits with 3, and can be made later" with scenarios {
+  with_ledger(["load first first.csv"], () => {
+    set_disk_fault(each(:full, :error))
+    ran = run_command("books load second second.csv")
+    expect (ran.exit_code, ran.stdout) == (3, "")
+    expect ran.stderr.contains("trap-ledger: ")
+
+    set_disk_fault(:ok)
+    _ = output("load second second.csv")
+    expect output("show second") == second_round
   })
 }
 

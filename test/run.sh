@@ -33,3 +33,21 @@ expect_text err 'no such file or folder'
 expect_exit 2 books audit
 expect_exit 0 --help
 expect_text out usage
+
+# A file is in the way of the ledger's folder.
+expect_exit 3 round.csv price 2025-01-01 30
+
+# An unfinished copy.
+mkdir copy
+cp books/* copy
+truncate -s 20 copy/changes.0
+expect_exit 3 copy rounds
+expect_text err 'its log has 0 of its 1 changes'
+
+# The output is lost, but the change has been made.
+code=0
+"$PROGRAM" books price 2025-01-01 30 > /dev/full 2> err || code=$?
+[ "$code" = 4 ] || { echo "expected exit code 4 for lost output, but got $code"; exit 1; }
+expect_text err 'the output is incomplete'
+expect_exit 0 books prices
+expect_text out '2025-01-01,30.00'
