@@ -1,31 +1,79 @@
 // Compares the rules with a slow model that works out one trap-day at a time, after any series of
-// loads, corrections, prices and bills.
-import time
+// loads, corrections, removals, prices and bills.
 import ./billing
 import ./days { Span }
 import ./ledger { Change, Ledger, Round }
+import ./prices { NoPrice }
 import ./report { Grouping, Query }
 import ./survey { Condition, Survey }
 import ./totals { Totals }
 
-// There are few of each, so that they often collide. The days run across the start of 1970.
+// There are few of each, so that they often collide.
 type Label = a | b | c
-type ModelDay = Int where -6 <= it <= 6
 type Small = Int where 1 <= it <= 3
 
-data Entry { trap: Label, day: ModelDay, area: Label, size: Small, condition: Condition }
+table Pressure | bar: Int {
+  high         | 10
+  low          | 1
+  off          | 0
+}
+
+// Days around the ends of a year, a quarter and some months, on both sides of day 0.
+table ModelDay | number: Int {
+  november_30  | -32
+  december_1   | -31
+  december_29  | -3
+  december_31  | -1
+  january_1    | 0
+  january_2    | 1
+  january_3    | 2
+  january_31   | 30
+  february_1   | 31
+  march_1      | 59
+  march_31     | 89
+  april_1      | 90
+}
+
+const first_day = -32
+const last_day = 93
+
+table periods_of(day: Int) -> (Str, Str, Str) {
+  -61..=-32 => ("1969-11", "1969-Q4", "1969")
+  -31..=-1  => ("1969-12", "1969-Q4", "1969")
+  0..=30    => ("1970-01", "1970-Q1", "1970")
+  31..=58   => ("1970-02", "1970-Q1", "1970")
+  59..=89   => ("1970-03", "1970-Q1", "1970")
+  else      => ("1970-04", "1970-Q2", "1970")
+}
+
+data Entry {
+  trap: Label,
+  day: ModelDay,
+  area: Label,
+  size: Small,
+  pressure: Pressure,
+  condition: Condition,
+}
+
+// A file's rows. If it has a trap twice, only the last is used.
+type Rows = List<Entry> where 1 <= it.size <= 4
 
 type Step =
-  | put(round: Label, Entry)
+  | put(round: Label, Rows)  // This loads the round, or corrects it if it's there.
+  | load(round: Label, Rows)
   | strike(round: Label, trap: Label)
+  | withdraw(round: Label)
   | price(ModelDay, Small)
+  | remove_price(ModelDay)
   | bill(ModelDay)
 
 type Steps = List<Step> where it.size <= 40
 
-const first_day = -6
-const last_day = 9
-const opening_price = 7
+// With an opening price, every day has one until it's removed.
+data History { opening_price: Small?, steps: Steps }
+
+// Each group's totals, by its labels.
+type Groups = Map<List<Text>, Totals>
 
 type Model { entries: List<(Label, Entry)> = [], prices: Map<Int, Int> = Map() }
 
@@ -33,88 +81,111 @@ fn Model.strike(edit self, round: Label, trap: Label) {
   @entries.retain(((its_round, entry)) => its_round != round or entry.trap != trap)
 }
 
-// The entry that describes a trap on a day. It's the latest to have taken effect.
-fn Model.entry_on(self, trap: Label, day: Int) -> Entry? {
-  history = @entries
-    .filter(((_, entry)) => entry.trap == trap)
-    .sorted_by(((round, entry)) => (entry.day, entry.condition == :good, round.name))
-    .map(((_, entry)) => entry)
+fn Model.put(edit self, round: Label, rows: [Entry]) {
+  for entry in rows {
+    @strike(round, entry.trap)
+    @entries.push((round, entry))
+  }
+}
 
+fn Model.rows(self, round: Label) -> List<Entry> {
+  @entries.filter(((its_round, _)) => its_round == round).map(((_, entry)) => entry)
+}
+
+fn Model.history(self, trap: Label) -> List<Entry> {
+  @entries
+    .filter(((_, entry)) => entry.trap == trap)
+    .sorted_by(((round, entry)) => (entry.day.number, entry.condition == :good, round.name))
+    .map(((_, entry)) => entry)
+}
+
+// The entry that describes a trap on a day. It's the latest to have taken effect.
+fn entry_on(history: [Entry], day: Int) -> Entry? {
   var standing: Entry? = none
   for at, entry in history {
     is_backdated = at > 0 and entry.condition != :good
-    from = if is_backdated { (history[at - 1].day + entry.day).floor_div(2) } else { entry.day }
+    seen = entry.day.number
+    from = if is_backdated { (history[at - 1].day.number + seen).floor_div(2) } else { seen }
     if from <= day { standing = entry }
   }
 
   standing
 }
 
-fn Model.price_on(self, day: Int) -> Int {
-  for earlier in reverse first_day..=day {
-    if @prices.get(earlier) is some(price) { return price }
+fn Model.price_on(self, day: Int) -> Int? {
+  var latest: Int? = none
+  for set, _ in @prices {
+    if set <= day { latest = max(set, latest else set) }
   }
 
-  opening_price
+  @prices[try latest]
 }
 
-// Each group's totals, by its labels.
-fn Model.report(self, first: Int, last: Int, by: [Grouping]) -> Map<List<Text>, Totals> {
-  var groups = Map<List<Text>, Totals>()
+// Returns none if a day of loss has no price.
+fn Model.report(self, query: Query) -> Groups? {
+  var groups: Groups = Map()
   for trap in Label.all {
-    for day in first..=last {
-      entry = @entry_on(trap, day) else continue
+    if query.trap is some(only) and only != trap.name { continue }
+
+    history = @history(trap)
+    for day in query.period.start..query.period.end {
+      entry = entry_on(history, day) else continue
+      if query.area is some(only) and only != entry.area.name { continue }
+      if entry.pressure is :off { continue }
+
       share = match entry.condition {
         :failed_open => 1.0
         :leaking => 0.25
         else => continue
       }
 
-      kg = 0.247 * F64(entry.size * entry.size) * (10.0 + 1.013) * 24.0 * share
+      kg = 0.247 * F64(entry.size * entry.size) * (F64(entry.pressure.bar) + 1.013) * 24.0 * share
       grams = (kg * 1000.0).round().to_int() else panic("it's small")
+      price = try @price_on(day)
 
-      labels = by.map(grouping => Text(match grouping {
+      (month, quarter, year) = periods_of(day)
+      labels = query.by.map(grouping => Text(match grouping {
         :trap => trap.name
         :area => entry.area.name
-        :month => if day < 0 { "1969-12" } else { "1970-01" }
-        :quarter => if day < 0 { "1969-Q4" } else { "1970-Q1" }
-        :year => if day < 0 { "1969" } else { "1970" }
+        :month => month
+        :quarter => quarter
+        :year => year
       }))
 
       edit group = groups.get_or_insert(labels, Totals {})
       group.trap_days += 1
       group.grams += grams
-      group.cents += (grams * @price_on(day) + 5000) / 10_000
+      group.cents += (grams * price + 5000) / 10_000
     }
   }
 
   groups
 }
 
-fn survey_of(entry: Entry) -> Survey {
-  Survey {
-    day: entry.day,
-    area: entry.area.name,
-    orifice: survey.Thousandths(entry.size),
-    pressure: 10,
-    condition: entry.condition,
+fn round_of(rows: [Entry]) -> Round {
+  var entries: Round = Map()
+  for entry in rows {
+    entries[entry.trap.name] = Survey {
+      day: entry.day.number,
+      area: entry.area.name,
+      orifice: survey.Thousandths(entry.size),
+      pressure: survey.Hundredths(entry.pressure.bar),
+      condition: entry.condition,
+    }
   }
+
+  entries
 }
 
-fn new_ledger() -> Ledger {
-  var made = Ledger.new()
-  _ = made.apply(:set_price(first_day - 1, opening_price))
-  made
-}
-
-fn report_of(books: Ledger, first: Int, last: Int, by: [Grouping]) -> Map<List<Text>, Totals> {
-  found = report.rows(books, Query { period: Span.through(first, last), by })
+// Returns none if it's refused for lack of a price.
+fn report_of(books: Ledger, query: Query) -> Groups? {
+  found = report.rows(books, query) catch _ { return none }
   Map.of(found, row => (row.labels, row.totals))
 }
 
 // All that the bills have charged to each trap and area.
-fn billed(books: Ledger) -> Map<List<Text>, Totals> {
-  var sums = Map<List<Text>, Totals>()
+fn billed(books: Ledger) -> Groups {
+  var sums: Groups = Map()
   for issued in books.bills {
     for account, amount in issued.charges {
       edit sum = sums.get_or_insert([account.trap, account.area], Totals {})
@@ -126,32 +197,56 @@ fn billed(books: Ledger) -> Map<List<Text>, Totals> {
   sums
 }
 
+fn is_accepted(edit books: Ledger, change: Change) -> Bool {
+  _ = books.apply(change) catch _ { return false }
+  true
+}
+
 // Takes the steps in both. After each bill, the bills have to add up to each day's loss, once.
-fn play(steps: [Step]) -> (Ledger, Model) {
-  var books = new_ledger(), model = Model {}, billed_to = first_day
-  for step in steps {
+fn play(history: History) -> (Ledger, Model) {
+  var books = Ledger.new(), model = Model {}, billed_to = first_day, steps = List<Step>()
+  if history.opening_price is some(price) { steps.push(:price(:november_30, price)) }
+  for step in steps + history.steps {
     match step {
-      :put(round, entry) => {
-        entries: Round = Map.of_pairs([(entry.trap.name, survey_of(entry))])
-        is_loaded = books.rounds.has(round.name)
-        _ = books.apply(
-          if is_loaded { :correct(round.name, entries) } else { :load(round.name, entries) }
-        )
-        model.strike(round, entry.trap)
-        model.entries.push((round, entry))
+      :put(round, rows) => {
+        (name, entries) = (round.name, round_of(rows))
+        is_new = model.rows(round).is_empty()
+        _ = books.apply(if is_new { :load(name, entries) } else { :correct(name, entries) })
+        model.put(round, rows)
+      }
+      :load(round, rows) => {
+        is_allowed = model.rows(round).is_empty() or round_of(model.rows(round)) == round_of(rows)
+        expect is_accepted(edit books, :load(round.name, round_of(rows))) == is_allowed
+        if is_allowed { model.put(round, rows) }
       }
       :strike(round, trap) => {
-        _ = books.apply(:strike(round.name, trap.name)) catch _ { :already_so }
+        is_there = model.rows(round).any(entry => entry.trap == trap)
+        expect is_accepted(edit books, :strike(round.name, trap.name)) == is_there
         model.strike(round, trap)
       }
+      :withdraw(round) => {
+        expect is_accepted(edit books, :withdraw(round.name)) == not model.rows(round).is_empty()
+        for trap in Label.all { model.strike(round, trap) }
+      }
       :price(day, price) => {
-        _ = books.apply(:set_price(day, survey.Hundredths(price * 10)))
-        model.prices[day] = price * 10
+        _ = books.apply(:set_price(day.number, survey.Hundredths(price * 10)))
+        model.prices[day.number] = price * 10
+      }
+      :remove_price(day) => {
+        was_set = model.prices.swap_remove(day.number) is not none
+        expect is_accepted(edit books, :remove_price(day.number)) == was_set
       }
       :bill(day) => {
-        billed_to = max(billed_to, day)
-        _ = books.apply(:issue(billing.next_bill(books, billed_to, today: last_day)))
-        expect billed(books) == model.report(first_day, billed_to, [:trap, :area])
+        to = max(billed_to, day.number)
+        owed = model.report(Query { period: Span.through(first_day, to), by: [:trap, :area] })
+        drawn = billing.next_bill(books, to, today: last_day) catch NoPrice(_) {
+          expect owed is none
+          continue
+        }
+
+        _ = books.apply(:issue(drawn))
+        billed_to = to
+        expect owed == billed(books)
       }
     }
   }
@@ -159,31 +254,43 @@ fn play(steps: [Step]) -> (Ledger, Model) {
   (books, model)
 }
 
+const all_days = Span.through(first_day, last_day)
+
 test "reports and bills match the model" (
-  steps: Steps,
+  history: History,
   one: ModelDay,
   other: ModelDay,
   by: List<Grouping>,
+  trap: Label?,
+  area: Label?,
 ) {
-  (books, model) = play(steps)
-  for (first, last) in [(first_day, last_day), (min(one, other), max(one, other))] {
-    expect report_of(books, first, last, by) == model.report(first, last, by)
+  (books, model) = play(history)
+  some_days = Span.through(min(one.number, other.number), max(one.number, other.number))
+  for query in [
+    Query { period: all_days, by },
+    Query { period: some_days, by },
+    Query { period: all_days, by, trap: trap?.name, area: area?.name },
+    Query { period: all_days, by: [:month] },
+    Query { period: all_days, by: [:quarter] },
+    Query { period: all_days, by: [:year] },
+  ] {
+    expect report_of(books, query) == model.report(query)
   }
 }
 
-test "corrected rounds give the totals that they give when loaded fresh" (steps: Steps) {
-  (books, model) = play(steps)
-  var fresh = new_ledger()
+test "corrected rounds give the totals that they give when loaded fresh" (history: History) {
+  (books, model) = play(history)
+  var fresh = Ledger.new()
   for (day, price) in model.prices.map((day, price) => (day, price)).reversed() {
     _ = fresh.apply(:set_price(day, survey.Hundredths(price)))
   }
 
   for _, round in reverse Label.all {
-    kept = model.entries.filter(((its_round, _)) => its_round == round).reversed()
-    entries: Round = Map.of(kept, ((_, entry)) => (entry.trap.name, survey_of(entry)))
+    entries = round_of(model.rows(round).reversed())
     if not entries.is_empty() { _ = fresh.apply(:load(round.name, entries)) }
   }
 
-  by: List<Grouping> = [:trap, :area, :month]
-  expect report_of(books, first_day, last_day, by) == report_of(fresh, first_day, last_day, by)
+  expect books.rounds == fresh.rounds
+  query = Query { period: all_days, by: [:trap, :area, :month] }
+  expect report_of(books, query) == report_of(fresh, query)
 }
