@@ -49,6 +49,36 @@ pub fn Ledger.apply(edit self, take change: Change) -> Outcome fails Refusal {
   claim @bills.size >= (old @bills).size
     and identical(@bills[..(old @bills).size], (old @bills)[..])
 
+  // It's refused only if it names what isn't there, or would load over a round that differs.
+  claim fails == (old self).refuses(old change)
+
+  // Otherwise it does what it says to the entries, the prices and the bills, and nothing more.
+  claim if succeeds {
+    every round: Name {
+      every trap: Name {
+        @entry(round, trap) == (old self).entry_after(old change, round, trap)
+      }
+    }
+  }
+
+  claim if succeeds {
+    every day: Day {
+      @prices.set_for(day) == (old self).price_after(old change, day)
+    }
+  }
+
+  // A round goes with its last entry.
+  claim if succeeds and old change is :strike(round, _) | :withdraw(round) {
+    @rounds.get(round) is not some(left) or not left.is_empty()
+  }
+
+  // Only a bill with charges is issued, and it's kept as it was drawn up.
+  claim if old change is :issue(bill) and not bill.charges.is_empty() {
+    identical(@bills[..], (old @bills) + [bill])
+  } else {
+    identical(@bills, old @bills)
+  }
+
   match take change {
     :load(round, entries) => @load(round, entries)
     :correct(round, entries) => @correct(round, entries)
@@ -121,4 +151,38 @@ fn Ledger.issue(edit self, take bill: Bill) -> Outcome {
   if bill.charges.is_empty() { return :already_so }
   @bills.push(bill)
   :changed
+}
+
+// What a round says of a trap, if it's loaded and lists that trap.
+pub spec fn Ledger.entry(self, round: Name, trap: Name) -> Survey? {
+  entries = @rounds.get(round) else return none
+  entries.get(trap)
+}
+
+spec fn Ledger.refuses(self, change: Change) -> Bool {
+  match change {
+    :load(round, entries) => @rounds.get(round) is some(loaded) and loaded != entries
+    :correct(round, _) | :withdraw(round) => not @rounds.has(round)
+    :strike(round, trap) => @entry(round, trap) is none
+    :remove_price(day) => @prices.set_for(day) is none
+    :set_price(_, _) | :issue(_) => false
+  }
+}
+
+spec fn Ledger.entry_after(self, change: Change, round: Name, trap: Name) -> Survey? {
+  match change {
+    :load(named, entries) if named == round => entries.get(trap)
+    :correct(named, entries) if named == round and entries.has(trap) => entries[trap]
+    :strike(named, struck) if named == round and struck == trap => none
+    :withdraw(named) if named == round => none
+    else => @entry(round, trap)
+  }
+}
+
+spec fn Ledger.price_after(self, change: Change, day: Day) -> Price? {
+  match change {
+    :set_price(named, price) if named == day => price
+    :remove_price(named) if named == day => none
+    else => @prices.set_for(day)
+  }
 }

@@ -19,6 +19,10 @@ pub fn Prices.new() -> Prices { Prices {} }
 
 // Sets the price from `day` on, in place of one that was set for that same day.
 pub fn Prices.set(edit self, day: Day, price: Price) {
+  claim every other: Day {
+    @set_for(other) == if other == day { price } else { (old self).set_for(other) }
+  }
+
   at = @count_through(day)
   if at > 0 and @changes[at - 1].day == day {
     @changes[at - 1] = PriceChange { day, price }
@@ -29,6 +33,11 @@ pub fn Prices.set(edit self, day: Day, price: Price) {
 
 // Removes the price that was set for `day`, and returns whether there was one.
 pub fn Prices.remove(edit self, day: Day) -> Bool {
+  claim result == ((old self).set_for(day) is not none)
+  claim every other: Day {
+    @set_for(other) == if other == day { none } else { (old self).set_for(other) }
+  }
+
   at = @changes.find_where(change => change.day == day) else return false
   _ = @changes.remove(at)
   true
@@ -62,6 +71,12 @@ pub fn Prices.cents_for(self, days: Span, grams: DailyGrams) -> i128 fails NoPri
 // Counts the changes that are on or before `day`. The last of them is in force.
 fn Prices.count_through(self, day: Int) -> Int {
   @changes.partition_point(change => change.day <= day)
+}
+
+// The price that was set for just this day, if any.
+pub spec fn Prices.set_for(self, day: Int) -> Price? {
+  at = @changes.find_where(change => change.day == day) else return none
+  @changes[at].price
 }
 
 // The price that's in force on a day is the last that was set on or before it.
@@ -112,6 +127,12 @@ proof fn at_one_price(
     is_in_force(changes, at, end - 1)
     at_one_price(changes, at, start, from, end - 1, grams)
   }
+}
+
+// A price is in force from the day that it was set for until another is set.
+pub proof fn lasts_until_the_next(prices: Prices, day: Int) {
+  claim price_on(prices.changes, day)
+    == (prices.set_for(day) else price_on(prices.changes, day - 1))
 }
 
 // Cutting a run of days in two doesn't change what it costs.
