@@ -13,10 +13,50 @@ pub data Loss { trap: Name, survey: Survey, days: Span, grams: DailyGrams }
 // Returns the losses in a period, by trap and then by day. It reads the surveys from outside the
 // period too, since they date the onsets and the repairs.
 pub fn losses(ledger: Ledger, period: Span) -> List<Loss> {
+  // Each day on which a trap lost steam is in one loss, and no other day is in any.
+  claim every trap: Name {
+    every day: Int {
+      covering(result, trap, day)
+        == if period.has(day) and losing(ledger, trap, day) is not none { 1 } else { 0 }
+    }
+  }
+
+  claim every loss in result { is_true_loss(ledger, period, loss) }
+
   var found = List<Loss>()
   by_trap = surveys_by_trap(ledger)
-  for trap in by_trap.keys().sorted() {
-    for finding in timeline.findings(by_trap[trap], period) {
+  traps = by_trap.keys().sorted()
+  for done, trap in traps {
+    invariant every loss in found { is_true_loss(ledger, period, loss) }
+    invariant every other: Name {
+      every day: Int {
+        covering(found, other, day)
+          == if traps[..done].has(other)
+              and period.has(day)
+              and losing(ledger, other, day) is not none {
+                1
+              } else {
+                0
+              }
+      }
+    }
+
+    spec earlier = found
+    findings = timeline.findings(by_trap[trap], period)
+    for at, finding in findings {
+      invariant every loss in found { is_true_loss(ledger, period, loss) }
+      invariant every other: Name {
+        every day: Int {
+          covering(found, other, day)
+            == covering(earlier, other, day)
+              + if other == trap and losing(ledger, trap, day) is not none {
+                findings[..at].count(each => each.days.has(day))
+              } else {
+                0
+              }
+        }
+      }
+
       grams = daily_grams(finding.survey)
       if grams > 0 and finding.days.size() > 0 {
         found.push(Loss { trap, survey: finding.survey, days: finding.days, grams })
@@ -30,10 +70,59 @@ pub fn losses(ledger: Ledger, period: Span) -> List<Loss> {
 // The rounds are taken by name, so that the order of loading never breaks a tie between two
 // surveys.
 fn surveys_by_trap(ledger: Ledger) -> Map<Name, List<Survey>> {
+  claim every trap: Name { identical(listed(result, trap), surveys_of(ledger, trap)) }
+
   var by_trap = Map<Name, List<Survey>>()
-  for round in ledger.rounds.keys().sorted() {
-    for trap, survey in ledger.rounds[round] { by_trap.get_or_insert(trap, []).push(survey) }
+  rounds = ledger.rounds.keys().sorted()
+  for done, round in rounds {
+    invariant every trap: Name {
+      identical(listed(by_trap, trap), rounds[..done].filter_map(name => ledger.entry(name, trap)))
+    }
+
+    spec earlier = by_trap
+    entries = ledger.rounds[round]
+    for trap, survey in entries {
+      invariant every other: Name {
+        identical(
+          listed(by_trap, other),
+          if ledger.entry(round, other) is some(entry) and not _rest.has(other) {
+            listed(earlier, other) + [entry]
+          } else {
+            listed(earlier, other)
+          },
+        )
+      }
+
+      by_trap.get_or_insert(trap, []).push(survey)
+    }
   }
 
   by_trap
+}
+
+// The survey that stands for a trap on a day, if by that survey it's losing steam.
+pub spec fn losing(ledger: Ledger, trap: Name, day: Int) -> Survey? {
+  survey = timeline.standing(timeline.in_order(surveys_of(ledger, trap)), day) else return none
+  if daily_grams(survey) > 0 { survey } else { none }
+}
+
+// What each round says of a trap, in order of the rounds' names.
+pub spec fn surveys_of(ledger: Ledger, trap: Name) -> [Survey] {
+  ledger.rounds.keys().sorted().filter_map(round => ledger.entry(round, trap))
+}
+
+pub spec fn covering(found: [Loss], trap: Name, day: Int) -> Int {
+  found.count(loss => loss.trap == trap and loss.days.has(day))
+}
+
+pub spec fn is_true_loss(ledger: Ledger, period: Span, loss: Loss) -> Bool {
+  loss.grams == daily_grams(loss.survey)
+    and period.start <= loss.days.start < loss.days.end <= period.end
+    and every day in loss.days.start..loss.days.end {
+      losing(ledger, loss.trap, day) == loss.survey
+    }
+}
+
+spec fn listed(by_trap: Map<Name, List<Survey>>, trap: Name) -> [Survey] {
+  if by_trap.has(trap) { by_trap[trap] } else { [] }
 }

@@ -26,6 +26,15 @@ pub fn daily_grams(survey: Survey) -> DailyGrams {
   // A trap that passes no steam, or has none behind it, is never charged for any.
   claim if survey.condition is :good | :failed_closed or survey.pressure == 0 { result == 0 }
 
+  // Any other loses 0.247 kg an hour × mm² × absolute bar, or a quarter of that if it's leaking, to
+  // the nearest gram.
+  claim if survey.condition is :failed_open | :leaking and survey.pressure > 0 {
+    scale = if survey.condition is :leaking { 4_000_000_000 } else { 1_000_000_000 }
+    exact =
+      247 * 24 * survey.orifice.units * survey.orifice.units * (10 * survey.pressure.units + 1013)
+    -scale < 2 * (result * scale - exact) <= scale
+  }
+
   if survey.pressure == 0 { return 0 }
 
   millibars = survey.pressure.units * 10 + atmosphere_millibars
