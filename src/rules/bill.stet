@@ -3,7 +3,7 @@ pub module
 
 import ./days { Day }
 import ./survey { Name }
-import ./totals { Totals }
+import ./totals { Measure, Totals }
 
 // A trap that has moved has an account in each of its areas.
 pub data Account { trap: Name, area: Name }
@@ -65,17 +65,11 @@ fn deduct(edit owed: Amounts, charges: Amounts) {
   }
 }
 
-type Measure = trap_days | grams | cents
-
-spec fn amount(amounts: Amounts, account: Account, measure: Measure) -> Int {
+pub spec fn amount(amounts: Amounts, account: Account, measure: Measure) -> Int {
   totals = amounts.get(account) else return 0
-  match measure {
-    :trap_days => totals.trap_days
-    :grams => totals.grams
-    :cents => totals.cents
-  }
+  totals.part(measure)
 }
 
-spec fn charged(bills: [Bill], account: Account, measure: Measure) -> Int {
+pub spec fn charged(bills: [Bill], account: Account, measure: Measure) -> Int {
   bills.sum(bill => amount(bill.charges, account, measure))
 }

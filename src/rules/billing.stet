@@ -1,18 +1,38 @@
 // Draws up the next bill.
 pub module
 
-import ./bill { Account, Amounts, Bill, unbilled }
+part proofs/billing
+
+import ./bill { Account, Amounts, Bill, amount, charged, unbilled }
 import ./days { Day, Span, calendar_start }
 import ./ledger { Ledger }
-import ./losses
-import ./prices { NoPrice }
-import ./totals { Totals }
+import ./losses { Loss, covering, is_true_loss, losing }
+import ./prices { NoPrice, price_on }
+import ./steam { daily_grams }
+import ./survey { Name }
+import ./totals { Measure, Totals, day_worth, worth }
 
 pub type BadBillDate = in_future | before_last_bill(Day)
 
 // A bill has no first day, because a new round or a correction can change the loss in a period that
 // has been billed already.
 pub fn next_bill(ledger: Ledger, last_day: Day, today: Day) -> Bill fails BadBillDate | NoPrice {
+  // With the ledger's earlier bills, it charges each account for each day of its loss, once.
+  claim if succeeds {
+    result.last_day == last_day and every account: Account {
+      every measure: Measure {
+        charged(ledger.bills, account, measure) + amount(result.charges, account, measure)
+          == owed(ledger, account, last_day, measure)
+      }
+    }
+  }
+
+  // It's refused for a wrong date or a day of loss with no price, and for nothing else.
+  claim succeeds
+    == (last_day <= today
+      and (ledger.bills.last() is not some(latest) or latest.last_day <= last_day)
+      and is_priced(ledger, last_day))
+
   // A bill can't be taken back, so a mistyped year would hold up every later one.
   if last_day > today { fail BadBillDate.in_future }
 
@@ -25,11 +45,62 @@ pub fn next_bill(ledger: Ledger, last_day: Day, today: Day) -> Bill fails BadBil
 }
 
 fn owed_through(ledger: Ledger, last_day: Day) -> Amounts {
-  var owed: Amounts = Map()
-  for loss in losses.losses(ledger, Span.through(calendar_start, last_day)) {
-    edit amount = owed.get_or_insert(Account { trap: loss.trap, area: loss.survey.area }, Totals {})
-    amount = amount.plus(Totals.of(loss.days, loss.grams, ledger.prices))
+  claim succeeds == is_priced(ledger, last_day)
+  claim if succeeds {
+    every account: Account {
+      every measure: Measure {
+        amount(result, account, measure) == owed(ledger, account, last_day, measure)
+      }
+    }
   }
 
-  owed
+  var amounts: Amounts = Map()
+  found = losses.losses(ledger, Span.through(calendar_start, last_day))
+  for at, loss in found {
+    invariant every done in found[..at] {
+      price_on(ledger.prices.changes, done.days.start) is not none
+    }
+
+    invariant every account: Account {
+      every measure: Measure {
+        amount(amounts, account, measure)
+          == found[..at].sum(done => share(ledger, done, account, measure))
+      }
+    }
+
+    edit total =
+      amounts.get_or_insert(Account { trap: loss.trap, area: loss.survey.area }, Totals {})
+    total = total.plus(Totals.of(loss.days, loss.grams, ledger.prices))
+  }
+
+  prove every account: Account {
+    every measure: Measure {
+      found.sum(loss => share(ledger, loss, account, measure))
+        == owed(ledger, account, last_day, measure)
+    }
+  } by {
+    losses_add_up(ledger, found, account, last_day, measure)
+  }
+
+  amounts
+}
+
+// What an account owes for all the days up to and including `last_day`, taken one at a time.
+pub spec fn owed(ledger: Ledger, account: Account, last_day: Day, measure: Measure) -> Int {
+  range_list(calendar_start, last_day + 1).sum(day => owed_on(ledger, account, day, measure))
+}
+
+spec fn owed_on(ledger: Ledger, account: Account, day: Int, measure: Measure) -> Int {
+  survey = losing(ledger, account.trap, day) else return 0
+  if survey.area != account.area { return 0 }
+  day_worth(ledger.prices, day, daily_grams(survey), measure)
+}
+
+// Whether a price is in force on every day of loss, up to and including `last_day`.
+pub spec fn is_priced(ledger: Ledger, last_day: Day) -> Bool {
+  every trap: Name {
+    every day in calendar_start..=last_day {
+      losing(ledger, trap, day) is none or price_on(ledger.prices.changes, day) is not none
+    }
+  }
 }

@@ -80,7 +80,7 @@ pub spec fn Prices.set_for(self, day: Int) -> Price? {
 }
 
 // The price that's in force on a day is the last that was set on or before it.
-spec fn price_on(changes: [PriceChange], day: Int) -> Price? {
+pub spec fn price_on(changes: [PriceChange], day: Int) -> Price? {
   claim (result is none) == every change in changes { change.day > day }
 
   latest = changes.last() else return none
@@ -88,7 +88,7 @@ spec fn price_on(changes: [PriceChange], day: Int) -> Price? {
 }
 
 // The cost of the days from `start` up to `end`, taken one at a time.
-spec fn cents_by_day(changes: [PriceChange], start: Int, end: Int, grams: DailyGrams) -> Int {
+pub spec fn cents_by_day(changes: [PriceChange], start: Int, end: Int, grams: DailyGrams) -> Int {
   decreases max(end - start, 0)
 
   if end <= start { return 0 }
