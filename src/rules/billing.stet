@@ -104,3 +104,28 @@ pub spec fn is_priced(ledger: Ledger, last_day: Day) -> Bool {
     }
   }
 }
+
+// Two ledgers that hold the same entries and prices owe the same, however each came to hold them.
+pub proof fn corrected_owes_as_fresh(
+  corrected: Ledger,
+  fresh: Ledger,
+  account: Account,
+  last_day: Day,
+  measure: Measure,
+) {
+  require every round: Name {
+    corrected.rounds.has(round) == fresh.rounds.has(round)
+      and corrected.entry(round, account.trap) == fresh.entry(round, account.trap)
+  }
+
+  require every day: Day { corrected.prices.set_for(day) == fresh.prices.set_for(day) }
+
+  claim owed(corrected, account, last_day, measure) == owed(fresh, account, last_day, measure)
+
+  prove every day in calendar_start..=last_day {
+    owed_on(corrected, account, day, measure) == owed_on(fresh, account, day, measure)
+  } by {
+    losses.same_rounds_same_losses(corrected, fresh, account.trap, day)
+    prices.same_prices_in_force(corrected.prices, fresh.prices, day)
+  }
+}

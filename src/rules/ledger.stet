@@ -52,7 +52,7 @@ pub fn Ledger.apply(edit self, take change: Change) -> Outcome fails Refusal {
   // It's refused only if it names what isn't there, or would load over a round that differs.
   claim fails == (old self).refuses(old change)
 
-  // Otherwise it does what it says to the entries, the prices and the bills, and nothing more.
+  // Otherwise it does what it says to the entries, the rounds and the prices, and nothing more.
   claim if succeeds {
     every round: Name {
       every trap: Name {
@@ -62,14 +62,15 @@ pub fn Ledger.apply(edit self, take change: Change) -> Outcome fails Refusal {
   }
 
   claim if succeeds {
-    every day: Day {
-      @prices.set_for(day) == (old self).price_after(old change, day)
+    every round: Name {
+      @rounds.has(round) == (old self).has_round_after(old change, round)
     }
   }
 
-  // A round goes with its last entry.
-  claim if succeeds and old change is :strike(round, _) | :withdraw(round) {
-    @rounds.get(round) is not some(left) or not left.is_empty()
+  claim if succeeds {
+    every day: Day {
+      @prices.set_for(day) == (old self).price_after(old change, day)
+    }
   }
 
   // Only a bill with charges is issued, and it's kept as it was drawn up.
@@ -176,6 +177,15 @@ spec fn Ledger.entry_after(self, change: Change, round: Name, trap: Name) -> Sur
     :strike(named, struck) if named == round and struck == trap => none
     :withdraw(named) if named == round => none
     else => @entry(round, trap)
+  }
+}
+
+spec fn Ledger.has_round_after(self, change: Change, round: Name) -> Bool {
+  match change {
+    :load(named, _) if named == round => true
+    :strike(named, _) if named == round => @rounds.get(round) is some(before) and before.size > 1
+    :withdraw(named) if named == round => false
+    else => @rounds.has(round)
   }
 }
 

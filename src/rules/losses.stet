@@ -126,3 +126,20 @@ pub spec fn is_true_loss(ledger: Ledger, period: Span, loss: Loss) -> Bool {
 spec fn listed(by_trap: Map<Name, List<Survey>>, trap: Name) -> [Survey] {
   if by_trap.has(trap) { by_trap[trap] } else { [] }
 }
+
+// The losses depend on what the rounds now say, and not on the changes that led there.
+pub proof fn same_rounds_same_losses(corrected: Ledger, fresh: Ledger, trap: Name, day: Int) {
+  require every round: Name {
+    corrected.rounds.has(round) == fresh.rounds.has(round)
+      and corrected.entry(round, trap) == fresh.entry(round, trap)
+  }
+
+  claim losing(corrected, trap, day) == losing(fresh, trap, day)
+
+  same_members_sorted(
+    corrected.rounds.keys().sorted(),
+    fresh.rounds.keys().sorted(),
+    (a, b) => a < b,
+  )
+  prove identical(surveys_of(corrected, trap), surveys_of(fresh, trap))
+}

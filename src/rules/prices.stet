@@ -1,7 +1,7 @@
 // The price of steam over time, and the cost of a run of days.
 pub module
 
-import ./days { Day, Span }
+import ./days { Day, Span, calendar_start }
 import ./steam { DailyGrams, Price, daily_cents }
 
 // A price is in force from its day until the next one's.
@@ -133,6 +133,21 @@ proof fn at_one_price(
 pub proof fn lasts_until_the_next(prices: Prices, day: Int) {
   claim price_on(prices.changes, day)
     == (prices.set_for(day) else price_on(prices.changes, day - 1))
+}
+
+// The order in which prices were set and removed doesn't matter.
+pub proof fn same_prices_in_force(a: Prices, b: Prices, day: Int) {
+  require every set: Day { a.set_for(set) == b.set_for(set) }
+
+  claim price_on(a.changes, day) == price_on(b.changes, day)
+
+  decreases max(day - calendar_start + 1, 0)
+
+  if day >= calendar_start {
+    lasts_until_the_next(a, day)
+    lasts_until_the_next(b, day)
+    same_prices_in_force(a, b, day - 1)
+  }
 }
 
 // Cutting a run of days in two doesn't change what it costs.
