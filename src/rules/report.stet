@@ -5,9 +5,9 @@ import time
 import ./days { Day, Edge, Span }
 import ./ledger { Ledger }
 import ./losses { Loss }
-import ./prices { NoPrice, Prices }
+import ./prices { NoPrice, Prices, price_on }
 import ./survey { Name }
-import ./totals { Totals }
+import ./totals { Measure, Totals, worth }
 
 pub type Grouping = trap | area | month | quarter | year
 
@@ -18,12 +18,43 @@ pub data Row { labels: List<Text>, totals: Totals }
 
 // Returns a row for each group that lost steam, in order of their labels.
 pub fn rows(ledger: Ledger, query: Query) -> List<Row> fails NoPrice {
+  // However it's grouped, the rows add up to each day of the losses that were asked about.
+  claim if succeeds {
+    every measure: Measure {
+      result.sum(row => row.totals.part(measure))
+        == losses.losses(ledger, query.period).sum(loss => counted(ledger, query, loss, measure))
+    }
+  }
+
+  // It's refused if one of those begins before the first price, and only then.
+  claim succeeds == every loss in losses.losses(ledger, query.period) {
+    not is_asked_about(query, loss) or price_on(ledger.prices.changes, loss.days.start) is not none
+  }
+
   var groups = Map<List<Text>, Totals>()
-  for loss in losses.losses(ledger, query.period) {
+  found = losses.losses(ledger, query.period)
+  for at, loss in found {
+    invariant every done in found[..at] {
+      not is_asked_about(query, done)
+        or price_on(ledger.prices.changes, done.days.start) is not none
+    }
+
+    invariant every measure: Measure {
+      total(groups, measure) == found[..at].sum(done => counted(ledger, query, done, measure))
+    }
+
     if query.selects(loss) { add_loss(edit groups, loss, query.by, ledger.prices) }
   }
 
-  groups.keys().sorted().map(labels => Row { labels, totals: groups[labels] })
+  in_rows(groups)
+}
+
+fn in_rows(groups: Map<List<Text>, Totals>) -> List<Row> {
+  claim every measure: Measure {
+    result.sum(row => row.totals.part(measure)) == total(groups, measure)
+  }
+
+  groups.map((labels, totals) => Row { labels, totals }).sorted_by(row => row.labels)
 }
 
 fn Query.selects(self, loss: Loss) -> Bool {
@@ -32,8 +63,24 @@ fn Query.selects(self, loss: Loss) -> Bool {
 
 // Cuts a loss wherever it crosses into another group, and adds each piece to its own.
 fn add_loss(edit groups: Map<List<Text>, Totals>, loss: Loss, by: [Grouping], prices: Prices) {
+  claim fails == (loss.days.size() > 0 and price_on(prices.changes, loss.days.start) is none)
+  claim if succeeds {
+    every measure: Measure {
+      total(groups, measure)
+        == total(old groups, measure)
+          + worth(prices, loss.days.start, loss.days.end, loss.grams, measure)
+    }
+  }
+
   var start = loss.days.start
   while start < loss.days.end {
+    invariant loss.days.start <= start <= loss.days.end
+    invariant start == loss.days.start or price_on(prices.changes, loss.days.start) is not none
+    invariant every measure: Measure {
+      total(groups, measure)
+        == total(old groups, measure) + worth(prices, loss.days.start, start, loss.grams, measure)
+    }
+
     date = time.Date.from_day_number(start)
     var end = loss.days.end
     for grouping in by {
@@ -42,6 +89,7 @@ fn add_loss(edit groups: Map<List<Text>, Totals>, loss: Loss, by: [Grouping], pr
 
     edit group = groups.get_or_insert(by.map(grouping => label(grouping, loss, date)), Totals {})
     group = group.plus(Totals.of(Span { start, end }, loss.grams, prices))
+    proof range_list_join(loss.days.start, start, end)
     start = end
   }
 }
@@ -69,3 +117,18 @@ fn last_day(grouping: Grouping, date: time.Date) -> Day? {
 }
 
 fn quarter(date: time.Date) -> Int { (date.month + 2) / 3 }
+
+spec fn is_asked_about(query: Query, loss: Loss) -> Bool {
+  (query.trap else loss.trap) == loss.trap
+    and (query.area else loss.survey.area) == loss.survey.area
+}
+
+// What one loss adds to a report. It doesn't depend on the groupings.
+spec fn counted(ledger: Ledger, query: Query, loss: Loss, measure: Measure) -> Int {
+  if not is_asked_about(query, loss) { return 0 }
+  worth(ledger.prices, loss.days.start, loss.days.end, loss.grams, measure)
+}
+
+spec fn total(groups: Map<List<Text>, Totals>, measure: Measure) -> Int {
+  groups.values().sum(group => group.part(measure))
+}
