@@ -95,6 +95,21 @@ fn confirm(outcome: Outcome, done: Str) -> Text {
 }
 
 fn issue_bill(folder: Path, to: Date) -> Text {
+  // A bill is drawn up for the date that was asked for, and goes unaltered into the same ledger.
+  claim if succeeds {
+    after billing.next_bill returned _ { Ledger.apply returned _ }
+  }
+
+  claim if succeeds { billing.next_bill returned _ }
+  claim before Ledger.apply(books, change) {
+    every billing.next_bill(billed, last_day, _) returned drawn {
+      last_day == to.day_number()
+        and identical(books, billed)
+        and change is :issue(issued)
+        and identical(issued, drawn)
+    }
+  }
+
   today = time.date(Clock.now()).day_number()
   var number = 0
   outcome = store.change(folder, ledger => {

@@ -64,9 +64,14 @@ pub fn change<E>(folder: Path, decide: fn(Ledger) -> Change fails E) -> Outcome 
     after wal.BlockingLog.append returned _ { record_count.save returned _ }
   } except [decide]
 
+  // What's saved is the change that the ledger has just accepted.
+  claim before wal.BlockingLog.append(_, saved) {
+    last Ledger.apply(_, accepted) returned :changed and saved == record_of(accepted)
+  } except [decide]
+
   var (replay, log) = in_turn(() => open(folder))
   wanted = decide(replay.ledger)
-  record = concat([counted_mark, bytes.encode(wanted)])
+  record = record_of(wanted)
 
   // The change is applied first, so that the log never holds one that a replay would refuse.
   outcome = replay.ledger.apply(wanted)
@@ -76,6 +81,16 @@ pub fn change<E>(folder: Path, decide: fn(Ledger) -> Change fails E) -> Outcome 
   }
 
   outcome
+}
+
+fn record_of(change: Change) -> List<u8> {
+  claim change_in(result) == change
+
+  concat([counted_mark, bytes.encode(change)])
+}
+
+fn change_in(record: [u8]) -> Change? {
+  bytes.try_decode<Change>(record.strip_prefix(counted_mark) else record)
 }
 
 fn open(folder: Path) -> (Replay, wal.BlockingLog) {
@@ -100,11 +115,10 @@ type Replay { ledger: Ledger = Ledger.new(), records: Int = 0, needs_count: Bool
 
 // Returns false if the record isn't a change that the ledger accepts.
 fn Replay.add(edit self, record: [u8]) -> Bool {
-  unmarked = record.strip_prefix(counted_mark)
-  saved = bytes.try_decode<Change>(unmarked else record) else return false
+  saved = change_in(record) else return false
   _ = @ledger.apply(saved) catch _ { return false }
   @records += 1
-  if unmarked is not none { @needs_count = true }
+  if record.starts_with(counted_mark) { @needs_count = true }
   true
 }
 
