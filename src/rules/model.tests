@@ -61,6 +61,7 @@ type Rows = List<Entry> where 1 <= it.size <= 4
 type Step =
   | put(round: Label, Rows)  // This loads the round, or corrects it if it's there.
   | load(round: Label, Rows)
+  | resend(round: Label, Entry)  // This corrects a round with all of its rows, and one that's new.
   | strike(round: Label, trap: Label)
   | withdraw(round: Label)
   | price(ModelDay, Small)
@@ -218,6 +219,12 @@ fn play(history: History) -> (Ledger, Model) {
         is_allowed = model.rows(round).is_empty() or round_of(model.rows(round)) == round_of(rows)
         expect is_accepted(edit books, :load(round.name, round_of(rows))) == is_allowed
         if is_allowed { model.put(round, rows) }
+      }
+      :resend(round, entry) => {
+        is_there = not model.rows(round).is_empty()
+        rows = model.rows(round) + [entry]
+        expect is_accepted(edit books, :correct(round.name, round_of(rows))) == is_there
+        if is_there { model.put(round, rows) }
       }
       :strike(round, trap) => {
         is_there = model.rows(round).any(entry => entry.trap == trap)
