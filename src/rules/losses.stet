@@ -16,8 +16,7 @@ pub fn losses(ledger: Ledger, period: Span) -> List<Loss> {
   // Each day on which a trap lost steam is in one loss, and no other day is in any.
   claim every trap: Name {
     every day: Int {
-      covering(result, trap, day)
-        == if period.has(day) and losing(ledger, trap, day) is not none { 1 } else { 0 }
+      covering(result, trap, day) == Int(period.has(day) and losing(ledger, trap, day) is not none)
     }
   }
 
@@ -30,14 +29,8 @@ pub fn losses(ledger: Ledger, period: Span) -> List<Loss> {
     invariant every loss in found { is_true_loss(ledger, period, loss) }
     invariant every other: Name {
       every day: Int {
-        covering(found, other, day)
-          == if traps[..done].has(other)
-              and period.has(day)
-              and losing(ledger, other, day) is not none {
-                1
-              } else {
-                0
-              }
+        is_lost = period.has(day) and losing(ledger, other, day) is not none
+        covering(found, other, day) == Int(is_lost and traps[..done].has(other))
       }
     }
 
@@ -47,13 +40,9 @@ pub fn losses(ledger: Ledger, period: Span) -> List<Loss> {
       invariant every loss in found { is_true_loss(ledger, period, loss) }
       invariant every other: Name {
         every day: Int {
-          covering(found, other, day)
-            == covering(earlier, other, day)
-              + if other == trap and losing(ledger, trap, day) is not none {
-                findings[..at].count(each => each.days.has(day))
-              } else {
-                0
-              }
+          is_lost = other == trap and losing(ledger, trap, day) is not none
+          added = if is_lost { findings[..at].count(each => each.days.has(day)) } else { 0 }
+          covering(found, other, day) == covering(earlier, other, day) + added
         }
       }
 
@@ -111,10 +100,12 @@ pub spec fn surveys_of(ledger: Ledger, trap: Name) -> [Survey] {
   ledger.rounds.keys().sorted().filter_map(round => ledger.entry(round, trap))
 }
 
+// How many of the losses have this trap-day.
 pub spec fn covering(found: [Loss], trap: Name, day: Int) -> Int {
   found.count(loss => loss.trap == trap and loss.days.has(day))
 }
 
+// A loss has some days of the period, and its survey is the one that stands on each of them.
 pub spec fn is_true_loss(ledger: Ledger, period: Span, loss: Loss) -> Bool {
   loss.grams == daily_grams(loss.survey)
     and period.start <= loss.days.start < loss.days.end <= period.end
