@@ -27,7 +27,7 @@ Each has the answer that the program takes today.
 4. After a crash, a round is wholly loaded or absent, and one that was reported loaded is there.
 5. Totals after any corrections equal those from loading the corrected rounds fresh.
 6. The totals are the same whether they're split by trap, by area or by period.
-7. A ledger whose log is damaged, or has lost a change that was reported made, is refused. This stops
+7. A ledger whose log has lost or damaged a change that was reported made is refused. This stops
    where nothing is left to show the loss: if changes.count has gone back along with the log, as in
    an old backup, or is lost along with every record that was written since there was one.
 
@@ -48,7 +48,8 @@ Each has the answer that the program takes today.
 - A bill's date can't be after today in UTC, or before the last bill's. A bill with no charges isn't
   issued.
 - A command that changes the ledger waits up to a minute for another that's doing so.
-- A ledger from before there was a changes.count gets one at its next change. Until then, a cut in
-  its log can't be seen.
+- A ledger from before there was a changes.count gets one at its next change. Until then, the loss of
+  its log's end can't be seen.
+- A folder has no ledger until its first change is saved, even if a crash has left an empty log.
 - In CSV that's printed, a cell that a spreadsheet would run as a formula begins with ', and in `show`
   so does a name such as 007. `load` and `correct` take those marks off.

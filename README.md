@@ -73,24 +73,47 @@ src/rules has the billing rules, which use no files and import no other layer: s
 timeline.stet, steam.stet and billing.stet. src/storage keeps the log, and src/command drives them both.
 
 ## What's proved
+These are about the ledger that a command has read, and the values that the rules work out from it.
+They stop short of the command line, the printed CSV and the disk. A sum that overflowed would stop
+the command, and isn't ruled out.
+
 - An onset is midway between two surveys, on the earlier day if the gap is odd, and never before the
-  first or after the second. A failure that follows a good survey is counted from that onset.
-- Among the surveys of one trap, no day is given to two, and no failure reaches past a good one.
-- A run of days costs the sum of each day's cost, to the nearest cent, at the price in force on that
-  day, wherever the run is cut. It's refused if one of its days has no price, and only then.
-- A trap that's good, failed closed or at no pressure loses nothing.
-- A new bill and the earlier ones add up to exactly what's owed, in days, steam and money, for each
-  trap and area. Working out what's owed from the rounds is only tested.
-- `correct` sets the entries that it's given, and no others. No change alters or removes an issued
-  bill, and one that's refused alters nothing.
-- A change is at most one record of the log, and storage calls it made only once the log has
-  confirmed it.
+  first or after the second. After a good survey, a trap is failed from the next survey's onset and
+  no sooner, and stays so until it's found good. No failure reaches past a good survey.
+- A day's steam is NOTES.md's formula, to the nearest gram. A trap that's good, failed closed or at
+  no pressure loses nothing.
+- Each day of a period on which a trap lost steam is in exactly one listed loss, and no other day is.
+- Each day costs the price that was last set on or before it, to the nearest cent.
+- A new bill and the ledger's earlier ones add up to exactly what's owed, in days, steam and money,
+  for each trap and area. What's owed is each day's loss up to the bill's date, counted once, from
+  the ledger's rounds and prices. A bill is refused if its date is in the future or before the last
+  bill's, or if a day of loss has no price, and the rules refuse it for nothing else. The `bill`
+  command gives that bill, unaltered, to the ledger that it was drawn from.
+- A report's rows add up to each day of the losses that were asked about, however they're grouped.
+  It's refused if one of those days has no price. Which row a day goes in is only tested.
+- Each change does just what the table above says to the entries, the rounds and the prices. The
+  rules refuse one only if it names what isn't there, or loads over a round that differs, and then
+  nothing is altered. No change alters or removes an issued bill.
+- Two ledgers that hold the same rounds and prices lose steam on the same days and owe the same,
+  whatever corrections led there. That their reports have the same rows is only tested.
+- A change is at most one record of the log, which reads back as the change that the ledger accepted.
+  Storage calls it made only once the log has confirmed it and changes.count has been saved.
+
+## What's checked as it runs
+- Names, dates and numbers are checked as they're read.
+- Every command that reads the ledger checks the log's checksums, that each record is a change that
+  the rules accept, and that there are as many as changes.count says. NOTES.md's rule 7 says which
+  losses that can't show.
 
 ## What's only tested
-- The steam formula, setting prices, gathering each trap's surveys, where a loss ends, and adding up
-  reports and bills. These are compared with a day-by-day model, on generated histories.
-- That totals after corrections equal those from loading the corrected rounds fresh.
-- That a load, a correction or a bill happens wholly or not at all, under simulated kills, power
-  losses and disk failures, and a load under real kills too.
+- Each row of a report, by trap, area, month, quarter and year. Reports and bills are compared with a
+  day-by-day model, on generated histories that have every kind of change, and reports with those
+  from loading the corrected rounds fresh.
+- That replaying the log gives the ledger back, and that a ledger from before changes.count opens.
+- That each command that writes, including a ledger's first, happens wholly or not at all, and lasts
+  if it was reported, under simulated kills, power losses and disk failures. A load is tried under
+  real kills too.
+- That a log that's cut short or has a byte changed is refused, unless no change is affected, and so
+  is a copy that lacks files that it needs.
 - That commands which run at once act as if they took turns.
-- Reading and writing CSV, and the command line. Names and numbers are checked as they're read.
+- Reading and writing CSV, the totals that are printed, the command line and the exit codes.
