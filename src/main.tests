@@ -235,6 +235,7 @@ test "after a crash, the price that starts a ledger is set or absent" with scena
 }
 
 test "after a crash, a price or a removal is wholly made or absent" with scenarios {
+  set_time_limit(120s)
   (command, shown_by) = each(
     ("strike second T1", "show second"),
     ("withdraw second", "rounds"),
