@@ -297,6 +297,18 @@ test "a log that's cut in half is refused, and its days aren't billed again" wit
   })
 }
 
+test "a cut log that a bill has refused can be put back from a backup" with scenarios {
+  with_ledger(billed_twice, () => {
+    (log, bills) = (log_records(), output("bills"))
+    write_file("books/changes.0", log[..log.size / 2])
+    expect run_command("books bill --to 2019-03-31").exit_code == 3
+    expect read_file_bytes("books/changes.0") == copy log[..log.size / 2]
+
+    write_file("books/changes.0", log)
+    expect output("bills") == bills
+  })
+}
+
 test "a copy that lacks the count is refused" with scenarios {
   with_ledger(billed_twice, () => {
     log = log_records()
