@@ -55,3 +55,51 @@ test "whichever byte of the log is changed, it's refused or reads the same" {
     expect found.prices.changes == whole
   }
 }
+
+type LedgerFile = first_log | second_log | count
+
+table path_of(file: LedgerFile) -> Str {
+  :first_log  => "books/changes.0"
+  :second_log => "books/changes.1"
+  :count      => "books/changes.count"
+}
+
+type Damage = cut(LedgerFile, size: u8) | flip(LedgerFile, at: u8) | lose(LedgerFile)
+type Damages = List<Damage> where 1 <= it.size <= 3
+
+fn inflict(damage: Damage) {
+  match damage {
+    :cut(file, size) => {
+      edit contents = Fs.files.get(path_of(file)) else return
+      contents.truncate(size)
+    }
+    :flip(file, at) => {
+      edit contents = Fs.files.get(path_of(file)) else return
+      if Int(at) < contents.size { contents[at] = contents[at] ^ 1 }
+    }
+    :lose(file) => _ = Fs.files.swap_remove(path_of(file))
+  }
+}
+
+fn is_refused_to_readers() -> Bool {
+  if has_ledger("books") catch _ { return true } {
+    _ = read("books") catch _ { return true }
+  }
+
+  false
+}
+
+test "a ledger that can't be read isn't changed, and its files are left as they were" (
+  damages: Damages,
+) {
+  _ = log_of_prices(3)
+  for damage in damages { inflict(damage) }
+
+  before = copy Fs.files
+  if is_refused_to_readers() {
+    expect change("books", _ => :set_price(9, 30)) fails _
+    expect Fs.files == before
+  } else {
+    expect change("books", _ => :set_price(9, 30)) == :changed
+  }
+}
