@@ -30,6 +30,7 @@ Each has the answer that the program takes today.
 7. A ledger whose log has lost or damaged a change that was reported made is refused. This stops
    where nothing is left to show the loss: if changes.count has gone back along with the log, as in
    an old backup, or is lost along with every record that was written since there was one.
+8. A ledger that can't be read can't be changed, and its files are left as they were found.
 
 ## Other rules
 - A day's steam is rounded to the gram and its cost to the cent, halves up, once for each trap-day.

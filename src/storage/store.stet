@@ -69,6 +69,10 @@ pub fn change<E>(folder: Path, decide: fn(Ledger) -> Change fails E) -> Outcome 
     last Ledger.apply(_, accepted) returned :changed and saved == record_of(accepted)
   } except [decide]
 
+  // Opening the log to write drops an end that looks torn, and replaces a file that's missing. So a
+  // damaged ledger has to be refused first, while its files are still as they were found.
+  if has_ledger(folder) { _ = read(folder) }
+
   var (replay, log) = in_turn(() => open(folder))
   wanted = decide(replay.ledger)
   record = record_of(wanted)
