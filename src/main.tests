@@ -204,6 +204,25 @@ test "bills add up to the report, and a correction doesn't alter one that's issu
   })
 }
 
+test "a tag with a no-break space after it isn't billed as a second trap" with scenarios {
+  with_ledger(two_failures, () => {
+    write_file("third.csv", "{header}T1\u{a0},2019-03-01,North,3,7,failed_open\n")
+    expect refusal("load third third.csv")
+      == `trap "T1<U+00A0>" looks like "T1", but is spelled differently`
+    expect output("report --to 2019-03-31").ends_with("total,149,39972.148,1365.33\n")
+  })
+}
+
+test "a name can't hide a line break or a terminal's escape, or be only a blank" with scenarios {
+  with_ledger(two_failures, () => {
+    (area, spelled) =
+      each(("A\u{2028}B", "A<U+2028>B"), ("\u{9b}2J", "<U+009B>2J"), ("\u{a0}", "<U+00A0>"))
+
+    write_file("third.csv", "{header}T3,2019-03-01,{area},3,7,good\n")
+    expect refusal("load third third.csv") == "area \"{spelled}\" must be one line of visible text"
+  })
+}
+
 test "after a crash, billing again doesn't charge twice" with scenarios {
   with_ledger(two_failures, () => check_all_or_nothing("books bill --to 2019-03-31", reads: [
     "books bills",
