@@ -1,4 +1,5 @@
 // These tests run the real main on a simulated machine.
+import unicode
 import server/scenarios {
   check_all_or_nothing, check_concurrent, read_file, read_file_bytes, remove_file, run_command,
   set_disk_fault, write_file,
@@ -210,6 +211,76 @@ test "a tag with a no-break space after it isn't billed as a second trap" with s
     expect refusal("load third third.csv")
       == `trap "T1<U+00A0>" looks like "T1", but is spelled differently`
     expect output("report --to 2019-03-31").ends_with("total,149,39972.148,1365.33\n")
+  })
+}
+
+fn chars_where(is_wanted: fn(Char) -> Bool) -> List<Char> {
+  var found = List<Char>()
+  for code in 0..=0xffff {
+    if Char.of(u32(code)) is some(c) and is_wanted(c) { found.push(c) }
+  }
+
+  found
+}
+
+const spaces = chars_where(c => c.is_space())
+const invisibles = chars_where(c => unicode.is_default_ignorable(c))
+
+// Ways to spell a name so that a reader can't tell it from the plain one.
+type Disguise =
+  | space_before(pick: u8)
+  | space_after(pick: u8)
+  | other_space(pick: u8)
+  | invisible(pick: u8, at: u8)
+  | separate_accent
+
+const plain_name = "É 1"
+
+fn disguised(disguise: Disguise) -> Text {
+  match disguise {
+    :space_before(pick) => "{spaces[Int(pick) % spaces.size]}{plain_name}"
+    :space_after(pick) => "{plain_name}{spaces[Int(pick) % spaces.size]}"
+    :other_space(pick) => "É{spaces[Int(pick) % spaces.size]}1"
+    :invisible(pick, at) => {
+      var chars = plain_name.char_list()
+      chars.insert(Int(at) % (chars.size + 1), invisibles[Int(pick) % invisibles.size])
+      chars.map(c => "{c}").join("")
+    }
+    :separate_accent => "E\u{301} 1"
+  }
+}
+
+// How a second spelling reaches the ledger.
+type Arrival = same_file | next_round | correction
+
+test "however a name is disguised, one trap is never billed as two, nor one area" (
+  disguise: Disguise,
+  is_area: Bool,
+  is_disguised_first: Bool,
+  arrival: Arrival,
+) with scenarios {
+  var spellings: List<Text> = [plain_name, disguised(disguise)]
+  if is_disguised_first { spellings.reverse() }
+  rows = List.filled_by(2, at => {
+    (trap, area) = if is_area { ("T{at}", spellings[at]) } else { (spellings[at], "North") }
+    "{trap},2019-01-01,{area},3,7,failed_open\n"
+  })
+
+  with_ledger(["price 2019-01-01 30"], () => {
+    write_file("a.csv", "{header}{rows[0]}")
+    write_file("b.csv", "{header}{rows[1]}")
+    write_file("both.csv", "{header}{rows[0]}{rows[1]}")
+    commands: List<Text> = match arrival {
+      :same_file => ["load a both.csv", "load a a.csv", "load a b.csv"]
+      :next_round => ["load a a.csv", "load b b.csv"]
+      :correction => ["load a a.csv", "correct a b.csv", "load a b.csv"]
+    }
+
+    for command in commands { expect run_command("books {command}").exit_code <= 1 }
+
+    // There's a header, a total, and just one row between them.
+    by = if is_area { "area" } else { "trap" }
+    expect output("report --to 2019-01-10 --by {by}").lines().size == 3
   })
 }
 
