@@ -38,6 +38,10 @@ Each has the answer that the program takes today.
 - A trap that's both failed and good on one day was found failed and then repaired. Other surveys of
   one trap on one day are taken in the order of their rounds' names.
 - Names of traps, areas and rounds are one line of text, and are compared exactly, so T1 isn't t1.
+- A name that's new to the ledger is refused if it differs from another of its kind only in spaces,
+  invisible characters or how an accent was typed. To change such a spelling, first remove the entries
+  that have the old one. A new name is also refused if it's blank, or has a control character or a
+  mark that changes the direction of text.
 - An orifice is over 0 and at most 100 mm, to three places. A pressure is from 0 to 350 bar gauge,
   and a price from 0 to a billion, each to two places.
 - A file is UTF-8 with commas. Its columns may be in any order, other columns are ignored, and cells

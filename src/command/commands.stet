@@ -13,6 +13,7 @@ import rules/report { Grouping, Query }
 import rules/survey { Name }
 import storage/store
 import ./arguments { Command, Report, span }
+import ./new_names { BadName }
 import ./round_file
 import ./tables
 
@@ -25,6 +26,7 @@ pub fn run(folder: Path, command: Command) -> Text fails Failure {
     fail match e {
       Failure(failure) => failure
       Refusal(refusal) => Failure.refused(explain(refusal))
+      BadName(bad) => Failure.refused(bad.problem)
       NoPrice(missing) =>
         Failure.refused("steam was lost on {tables.date(missing.day)}, but no price was in force")
       BadBillDate(:in_future) =>
@@ -65,13 +67,19 @@ fn carry_out(folder: Path, command: Command) -> Text {
 }
 
 fn load(folder: Path, round: Name, entries: Round) -> Text {
-  save(folder, :load(round, entries), "loaded {round}: {describe(entries)}")
+  outcome = store.change(folder, ledger => {
+    new_names.check(ledger, round, entries)
+    :load(round, entries)
+  })
+
+  confirm(outcome, "loaded {round}: {describe(entries)}")
 }
 
 // It says how many entries were added, since a mistyped tag adds one in place of replacing it.
 fn correct(folder: Path, round: Name, entries: Round) -> Text {
   var added = 0
   outcome = store.change(folder, ledger => {
+    new_names.check(ledger, round, entries)
     if ledger.rounds.get(round) is some(loaded) {
       added = entries.count((trap, _) => not loaded.has(trap))
     }

@@ -1,0 +1,61 @@
+// Keeps out a name that a reader would take for another. The rules compare names exactly, so a trap
+// with two spellings would be billed twice.
+//
+// Only names that are new to the ledger are checked, so whatever it holds can still be used.
+import unicode
+import rules/ledger { Ledger, Round }
+import rules/survey { Name }
+
+// The text says which name, and why.
+pub data BadName { problem: Text }
+
+// Checks the names that these entries would bring into the ledger.
+pub fn check(ledger: Ledger, round: Name, entries: Round) fails BadName {
+  var traps = Set<Name>(), areas = Set<Name>()
+  for _, loaded in ledger.rounds {
+    for trap, entry in loaded {
+      traps.add(trap)
+      areas.add(entry.area)
+    }
+  }
+
+  check_kind("round", Set.of(ledger.rounds.keys()), [round])
+  check_kind("trap", traps, entries.keys())
+  check_kind("area", areas, entries.map((_, entry) => entry.area))
+}
+
+fn check_kind(kind: Str, known: Set<Name>, given: [Name]) fails BadName {
+  var by_look = Map.of(known.keys(), name => (look(name), name))
+  for name in given {
+    if known.has(name) { continue }
+
+    seen = look(name)
+    if seen.is_empty() or name.chars.any(c => c.is_unsafe_to_print()) {
+      fail BadName { problem: "{kind} {spell(name)} must be one line of visible text" }
+    }
+
+    other = by_look.get_or_insert(seen, name)
+    if other != name {
+      fail BadName {
+        problem: "{kind} {spell(name)} looks like {spell(other)}, but is spelled differently",
+      }
+    }
+  }
+}
+
+// What a reader sees: the words, without invisible characters, and with accents on their letters.
+fn look(name: Str) -> Text {
+  var visible = ""
+  for c in name.chars {
+    if not unicode.is_default_ignorable(c) { visible.push_char(c) }
+  }
+
+  unicode.nfc(unicode.words(visible).join(" "))
+}
+
+// Gives the number of each character outside ASCII, so that a message can show what differs.
+fn spell(name: Str) -> Text {
+  chars =
+    name.chars.map(c => if Int(c) < 0x80 { "{c}" } else { "<U+{Int(c).hex(4).upper_ascii()}>" })
+  "\"{chars.join("")}\""
+}

@@ -1,0 +1,29 @@
+import rules/survey { Survey }
+
+fn round_of(traps: [Name]) -> Round {
+  entry = Survey { day: 0, area: "North", orifice: 3, pressure: 7, condition: :good }
+  Map.of(traps, trap => (trap, entry))
+}
+
+// Why a round with these tags is refused by a ledger whose round "spring 1" has the `known` ones.
+fn problem(known: [Name], traps: [Name], round: Name = "autumn") -> Text? {
+  var books = Ledger.new()
+  _ = books.apply(:load("spring 1", round_of(known))) catch _ { panic("the ledger is empty") }
+  check(books, round, round_of(traps)) catch e { return e.problem }
+  none
+}
+
+test "names that look different are accepted, in any script" {
+  traps: List<Name> = ["t1", "T 1", "T10", "É1", "E1", "蒸気\u{3000}1", "تله\u{200c}ها"]
+  expect problem(["T1"], traps) is none
+}
+
+test "a ledger that already has odd names can go on using them" {
+  traps: List<Name> = ["T1", "T1\u{a0}", "T\u{2028}2"]
+  expect problem(traps, traps) is none
+}
+
+test "a round can't look like another" {
+  expect problem(["T1"], ["T1"], round: "spring  1")
+    == `round "spring  1" looks like "spring 1", but is spelled differently`
+}
