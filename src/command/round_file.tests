@@ -26,6 +26,13 @@ test "a faulty row is refused, with its line" {
   expect problem("T1,2025-02-01,A,3\n").starts_with("a row has a different number of cells")
 }
 
+test "ditto marks in a column of notes don't swallow a row" {
+  text = "note,{header}\",T1,2025-02-01,A,3,7,failed_open\n\",T2,2025-02-01,A,3,7,good\n"
+  expect parse(text) fails BadRound {
+    problem: "line 2: a quote runs on into another row, so close it or double it",
+  }
+}
+
 test "a tag that looks like a number is marked, so that a spreadsheet keeps it" {
   entries = parse("{header}007,2025-02-01,A,3,7,good\n")
   expect format(entries).contains("'007")
