@@ -33,6 +33,47 @@ test "ditto marks in a column of notes don't swallow a row" {
   }
 }
 
+// What may be in a column of notes, as it's written in the file.
+table Note  | cell: Str                     | is_sound: Bool {
+  empty     | ""                            | true
+  plain     | "hisses"                      | true
+  commas    | `"a, b, c, d, e, f, g"`       | true
+  two_lines | "\"hot, wet\nand loud, too\"" | true
+  ditto     | `"`                           | false
+  opened    | `"see above`                  | false
+  inches    | `pipe 2"`                     | false
+}
+
+type Notes = List<Note> where 1 <= it.size <= 5
+type Column = Int where 0 <= it <= 6
+
+fn with_cell(row: Str, column: Column, cell: Str) -> Text {
+  var cells = row.split(',').map(each => Text(each))
+  cells.insert(column, cell)
+  cells.join(",")
+}
+
+test "whatever its notes are, a file is refused or gives every row" (
+  notes: Notes,
+  column: Column,
+  is_crlf: Bool,
+) {
+  ending = if is_crlf { "\r\n" } else { "\n" }
+  var noted = with_cell(header.trim(), column, "note") + ending, plain = Text(header)
+  for at, note in notes {
+    row = "T{at},2025-02-0{at + 1},A,3,7,leaking"
+    noted.add(with_cell(row, column, note.cell) + ending)
+    plain.add("{row}\n")
+  }
+
+  entries = parse(noted) catch _ {
+    expect notes.any(note => not note.is_sound)
+    return
+  }
+
+  expect entries == parse(plain)
+}
+
 test "a tag that looks like a number is marked, so that a spreadsheet keeps it" {
   entries = parse("{header}007,2025-02-01,A,3,7,good\n")
   expect format(entries).contains("'007")
