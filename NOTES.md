@@ -45,7 +45,10 @@ Each has the answer that the program takes today.
 - An orifice is over 0 and at most 100 mm, to three places. A pressure is from 0 to 350 bar gauge,
   and a price from 0 to a billion, each to two places.
 - A file is UTF-8 with commas. Its columns may be in any order, other columns are ignored, and cells
-  are trimmed. It's refused whole if it has a faulty row, a trap that's listed twice or no entries.
+  are trimmed. It's refused whole if it has a faulty row, a trap that's listed twice or no entries,
+  or if two columns have one name.
+- A quoted cell may have several lines. The file is refused if the first and last of them have enough
+  commas to be parts of two rows, as between two ditto marks.
 - Loading a round again changes nothing if its entries are the same, and is refused if they differ.
 - Striking a round's last entry removes the round. Removing what isn't there is refused.
 - A report or a bill is refused if it covers a day of loss from before the first price.

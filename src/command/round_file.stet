@@ -35,7 +35,9 @@ pub fn parse(text: Str) -> Round fails BadRound {
 fn read_rows(text: Str) -> Round {
   options = csv.RecordOptions { trim_cells: true, unescape_formulas: true }
   var entries: Round = Map(), reader = csv.named_reader(text, ',')
+  check_is_one_row(reader.names, reader.line)
   while reader.next() {
+    check_is_one_row(reader.row, reader.line)
     row = reader.decode<Row>(options)
     if entries.has(row.trap) {
       fail BadRound { problem: "line {reader.line}: trap {row.trap} is listed twice" }
@@ -51,6 +53,20 @@ fn read_rows(text: Str) -> Round {
   }
 
   entries
+}
+
+// Two stray quotes in one column, such as ditto marks, make one cell of all that's between them. It
+// shows by beginning with the rest of one row, and ending with the start of another.
+fn check_is_one_row(cells: [Text], line: Int) {
+  for column, cell in cells {
+    (first_line, some(rest)) = cell.cut('\n') else continue
+    last_line = rest.cut_last('\n').1 else rest
+    if first_line.count(",") >= cells.size - 1 - column and last_line.count(",") >= column {
+      fail BadRound {
+        problem: "line {line}: a quote runs on into another row, so close it or double it",
+      }
+    }
+  }
 }
 
 // Writes a round in order of its traps, as `parse` reads it.

@@ -33,6 +33,13 @@ test "ditto marks in a column of notes don't swallow a row" {
   }
 }
 
+test "a stray quote in the header doesn't swallow the first row" {
+  text = "{header.trim()},\"note\nT1,2025-02-01,A,3,7,leaking,\"\nT2,2025-02-01,A,3,7,good,\n"
+  expect parse(text) fails BadRound {
+    problem: "line 1: a quote runs on into another row, so close it or double it",
+  }
+}
+
 // What may be in a column of notes, as it's written in the file.
 table Note  | cell: Str                     | is_sound: Bool {
   empty     | ""                            | true
