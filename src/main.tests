@@ -1,8 +1,9 @@
 // These tests run the real main on a simulated machine.
+import time
 import unicode
 import server/scenarios {
-  check_all_or_nothing, check_concurrent, read_file, read_file_bytes, remove_file, run_command,
-  set_disk_fault, write_file,
+  check_all_or_nothing, check_concurrent, checkpoint, move_clock, read_file, read_file_bytes,
+  remove_file, run_command, set_disk_fault, write_file,
 }
 
 const header = "trap,date,area,orifice_mm,pressure_barg,condition\n"
@@ -131,6 +132,25 @@ test "a report totals by trap, area and period, at each day's price" with scenar
   })
 }
 
+test "--from and --trap narrow what's printed" with scenarios {
+  with_ledger(two_failures, () => {
+    expect output("losses --from 2019-02-10 --to 2019-02-11") == """
+      trap,area,condition,surveyed,first_day,last_day,kg_per_day
+      T1,North,failed_open,2019-02-01,2019-02-10,2019-02-11,427.510
+      T2,South,leaking,2019-02-02,2019-02-10,2019-02-11,106.877
+
+      """
+    expect output("report --to 2019-03-31 --trap T2")
+      == "trap,trap_days,steam_kg,cost\nT2,74,7908.898,270.71\ntotal,74,7908.898,270.71\n"
+  })
+}
+
+test "rounds are listed by name, whichever was loaded first" with scenarios {
+  with_ledger(["load b first.csv", "load a second.csv"], () => {
+    expect output("rounds").ends_with("a,2,2019-02-01,2019-02-02\nb,2,2019-01-01,2019-01-01\n")
+  })
+}
+
 test "a report that can't be right is refused" with scenarios {
   with_ledger(["load first first.csv", "load second second.csv", "price 2019-02-01 30"], () => {
     expect refusal("report --to 2019-03-31")
@@ -202,6 +222,15 @@ test "bills add up to the report, and a correction doesn't alter one that's issu
     expect refusal("bill --to 2919-04-30") == "a bill can't charge for days that haven't come yet"
     expect refusal("show-bill 0") == "there's no bill 0"
     expect refusal("show-bill 3") == "there's no bill 3"
+  })
+}
+
+test "a bill can run to today in UTC, and not to tomorrow" with scenarios {
+  with_ledger(two_failures, () => {
+    now = time.parse(each("2030-06-01T00:01:00Z", "2030-06-01T23:59:00Z")) else panic("it's a time")
+    move_clock(now - Moment.from_ms(checkpoint().at))
+    expect refusal("bill --to 2030-06-02") == "a bill can't charge for days that haven't come yet"
+    expect output("bill --to 2030-06-01") == "issued bill 1, to 2030-06-01\n"
   })
 }
 

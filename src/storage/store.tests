@@ -18,6 +18,19 @@ test "a record that isn't a change is damage, and isn't skipped" {
   expect read("books") fails error.Error { cause: :damaged, .. }
 }
 
+test "a change that the rules refuse is damage too" {
+  var log = wal.open_blocking("books", log_name, _ => true)
+  log.append(bytes.encode(Change.withdraw("never loaded")))
+  expect read("books") fails error.Error { cause: :damaged, .. }
+}
+
+test "a change gives up after a minute if another run keeps the log" {
+  _log = wal.open_blocking("books", log_name, _ => true)
+  start = Clock.monotonic()
+  expect change("books", _ => :set_price(3, 30)) fails error.Error { cause: :busy, .. }
+  expect 60s <= Clock.monotonic() - start <= 61s
+}
+
 // Makes each change as a separate run would, and returns the log without its spare room.
 fn log_of_prices(count: Int) -> List<u8> {
   for day in 0..count {
@@ -28,6 +41,19 @@ fn log_of_prices(count: Int) -> List<u8> {
   var log = Fs.files["books/changes.0"]
   while log.last() == 0 { _ = log.pop() }
   log
+}
+
+test "after a crash, nothing is confirmed until there's room to recover the log" {
+  // The log's last line says that the record before it was synced, and a crash may come first.
+  log = log_of_prices(3)
+  last_line = log[..log.size - 1].find_last('\n') else panic("it has several lines")
+  Fs.files["books/changes.0"] = copy log[..last_line]
+  Fs.free_bytes = 0
+  expect change("books", _ => :set_price(2, 30)) fails error.Error { .. }
+
+  Disk.kill_process()
+  Fs.free_bytes = 1_000_000
+  expect change("books", _ => :set_price(2, 30)) == :already_so
 }
 
 test "wherever the log is cut, it's refused or has every change" {
