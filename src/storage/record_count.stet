@@ -23,6 +23,8 @@ pub fn read(folder: Path) -> Int? {
 }
 
 pub fn save(folder: Path, count: Int) {
+  claim if succeeds { io.save returned _ }
+
   io.save("{folder}/{file_name}", "{count}\n") catch e { fail e.error() }
 }
 
