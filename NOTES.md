@@ -13,11 +13,19 @@ Each has the answer that the program takes today.
 3. **What if a failed trap has never been surveyed good?** Its onset is the day of the failed survey.
 4. **What if a failure changes, as from leaking to failed open?** It's still one failure with one
    onset. The change is put midway between the two failed surveys, rounded as an onset is. The same
-   goes for a change of area, orifice or pressure between them.
+   goes for a change of area, orifice or pressure between them. So a trap that's good on day 0, failed
+   closed on day 100 and failed open on day 200 loses steam from day 150. Counting from its last good
+   survey, as the spec's words do, would give day 100.
 5. **Which formula and units?** Napier's, in metric: 0.247 kg an hour × (orifice in mm)² × (gauge
    pressure in bar + 1.013), for 24 hours a day. A trap that failed open loses all of that, a leaking
    one a quarter, and one that failed closed nothing. The formula assumes choked flow, so it's high
    below about 0.7 bar gauge. At 0 bar gauge the line is off, and nothing is lost.
+6. **May a survey be dated in the future?** Yes, and `load` only prints the round's first and last
+   dates. So a failure that's typed as 2062 for 2026 gets an onset decades away, and isn't billed until
+   it's corrected. The alternative is to refuse such a date, as `bill` does.
+7. **Are T1 and t1 one trap?** No, and neither are T1 and T-1, or names with like letters from two
+   alphabets. If both are failed, both are billed, and `load` doesn't say that a tag is new. The
+   alternative is to refuse a new tag that differs only in case, or to keep a list of the plant's traps.
 
 ## Rules that must always hold
 1. A failure's onset is a whole number of days after the last good survey, midway to the failed one,
@@ -58,6 +66,7 @@ Each has the answer that the program takes today.
 - A command that changes the ledger waits up to a minute for another that's doing so.
 - A ledger from before there was a changes.count gets one at its next change. Until then, the loss of
   its log's end can't be seen.
+- Only the user who started a ledger may read or write its log, until they change its permissions.
 - A folder has no ledger until its first change is saved, even if a crash has left an empty log.
 - In CSV that's printed, a cell that a spreadsheet would run as a formula begins with ', and in `show`
   so does a name such as 007. `load` and `correct` take those marks off.

@@ -64,7 +64,8 @@ again: no change is made twice.
 To back a ledger up, copy its whole folder while no command is changing it. changes.count says how
 many changes the log has to hold, so a copy that was cut short is refused. If there's no better copy,
 you can accept the loss by writing a lower number there, as in `echo 0 > plant/changes.count`. Any
-bills that were lost will then be charged again.
+bills that were lost will then be charged again. That only works for a log that has lost its end. One
+that's damaged elsewhere has to be restored from a backup.
 
 Every command reads the whole ledger. With 10,000 traps and 30 rounds, each takes under a second.
 
@@ -75,7 +76,7 @@ timeline.stet, steam.stet and billing.stet. src/storage keeps the log, and src/c
 ## What's proved
 These are about the ledger that a command has read, and the values that the rules work out from it.
 They stop short of the command line, the printed CSV and the disk. A sum that overflowed would stop
-the command, and isn't ruled out.
+the command, and isn't ruled out. They take each tag to be a different trap.
 
 - An onset is midway between two surveys, on the earlier day if the gap is odd, and never before the
   first or after the second. After a good survey, a trap is failed from the next survey's onset and
@@ -88,7 +89,8 @@ the command, and isn't ruled out.
   for each trap and area. What's owed is each day's loss up to the bill's date, counted once, from
   the ledger's rounds and prices. A bill is refused if its date is in the future or before the last
   bill's, or if a day of loss has no price, and the rules refuse it for nothing else. The `bill`
-  command gives that bill, unaltered, to the ledger that it was drawn from.
+  command gives that bill, unaltered, to the ledger that it was drawn from. Which day it takes for
+  today is only tested.
 - A report's rows add up to each day of the losses that were asked about, however they're grouped.
   It's refused if one of those days has no price. Which row a day goes in is only tested.
 - Each change does just what the table above says to the entries, the rounds and the prices. The
@@ -97,10 +99,11 @@ the command, and isn't ruled out.
 - Two ledgers that hold the same rounds and prices lose steam on the same days and owe the same,
   whatever corrections led there. That their reports have the same rows is only tested.
 - A change is at most one record of the log, which reads back as the change that the ledger accepted.
-  Storage calls it made only once the log has confirmed it and changes.count has been saved.
+  Storage calls it made only once the log has confirmed it and changes.count has been saved. The
+  number that's saved there is only tested.
 
 ## What's checked as it runs
-- Names, dates and numbers are checked as they're read.
+- Names, dates and numbers are checked as they're read, and new names against those in the ledger.
 - Every command that reads the ledger checks the log's checksums, that each record is a change that
   the rules accept, and that there are as many as changes.count says. NOTES.md's rule 7 says which
   losses that can't show.
@@ -114,6 +117,8 @@ the command, and isn't ruled out.
   if it was reported, under simulated kills, power losses and disk failures. A load is tried under
   real kills too.
 - That a log that's cut short or has a byte changed is refused, unless no change is affected, and so
-  is a copy that lacks files that it needs.
+  is a copy that lacks files that it needs. Its files are then left as they were.
+- That hidden characters don't make one trap or area into two, and that stray quotes in a file don't
+  lose a row.
 - That commands which run at once act as if they took turns.
 - Reading and writing CSV, the totals that are printed, the command line and the exit codes.
