@@ -504,7 +504,7 @@ test "two commands at once act as if one ran after the other" (
   first: Concurrent,
   second: Concurrent,
 ) with scenarios {
-  set_time_limit(10m)  // Trying every pair takes about a minute.
+  set_time_limit(10m)  // Trying every pair takes about three minutes.
   with_ledger(
     two_failures,
     () => check_concurrent(first.command, second.command, reads: state_reads),
@@ -523,6 +523,7 @@ test "two bills at once don't charge for the same days" with scenarios {
 }
 
 test "a command that runs while a ledger is being started sees all of it or none" with scenarios {
+  set_time_limit(120s)
   (load, other) = ("books load first first.csv", each("books rounds", "books price 2019-01-01 30"))
   (first, second) = each((load, other), (other, load))
   with_ledger([], () => check_concurrent(first, second, reads: state_reads))
