@@ -3,27 +3,10 @@
 ## Open questions about the spec
 Each has the answer that the program takes today.
 
-1. **What's a bill, and what's only a report?** The spec says that no trap-day is billed twice
-   "even across overlapping reports". Here `report` only answers a question and records nothing, so
-   two reports that overlap both show the days that they share. `bill` is what charges. It's
-   recorded, covers every day up to its date, and charges only what earlier bills haven't. It has no
-   first day, since a new round finds onsets in periods that have been billed already.
-2. **When does a loss end?** On the day of the next survey that finds the trap good, which isn't
-   billed. So a repair is loaded as a good survey on its day. Until then the loss goes on.
-3. **What if a failed trap has never been surveyed good?** Its onset is the day of the failed survey.
-4. **What if a failure changes, as from leaking to failed open?** It's still one failure with one
-   onset. The change is put midway between the two failed surveys, rounded as an onset is. The same
-   goes for a change of area, orifice or pressure between them. So a trap that's good on day 0, failed
-   closed on day 100 and failed open on day 200 loses steam from day 150. Counting from its last good
-   survey, as the spec's words do, would give day 100.
-5. **Which formula and units?** Napier's, in metric: 0.247 kg an hour × (orifice in mm)² × (gauge
-   pressure in bar + 1.013), for 24 hours a day. A trap that failed open loses all of that, a leaking
-   one a quarter, and one that failed closed nothing. The formula assumes choked flow, so it's high
-   below about 0.7 bar gauge. At 0 bar gauge the line is off, and nothing is lost.
-6. **May a survey be dated in the future?** Yes, and `load` only prints the round's first and last
+1. **May a survey be dated in the future?** Yes, and `load` only prints the round's first and last
    dates. So a failure that's typed as 2062 for 2026 gets an onset decades away, and isn't billed until
    it's corrected. The alternative is to refuse such a date, as `bill` does.
-7. **Are T1 and t1 one trap?** No, and neither are T1 and T-1, or names with like letters from two
+2. **Are T1 and t1 one trap?** No, and neither are T1 and T-1, or names with like letters from two
    alphabets. If both are failed, both are billed, and `load` doesn't say that a tag is new. The
    alternative is to refuse a new tag that differs only in case, or to keep a list of the plant's traps.
 
@@ -41,6 +24,24 @@ Each has the answer that the program takes today.
 8. A ledger that can't be read can't be changed, and its files are left as they were found.
 
 ## Other rules
+The owner has settled these five.
+1. **A report isn't a bill.** `report` only answers a question and records nothing, so two reports
+   that overlap both show the days that they share. `bill` is what charges. It's recorded, covers
+   every day up to its date, and charges only what earlier bills haven't. It has no first day, since
+   a new round finds onsets in periods that have been billed already.
+2. **A loss ends on the day of the next survey that finds the trap good,** which isn't billed. So a
+   repair is loaded as a good survey on its day. Until then the loss goes on.
+3. **A failed trap that has never been surveyed good** has its onset on the day of the failed survey.
+4. **A failure that changes, as from leaking to failed open, is still one failure with one onset.**
+   The change is put midway between the two failed surveys, rounded as an onset is. The same goes for
+   a change of area, orifice or pressure between them. So a trap that's good on day 0, failed closed
+   on day 100 and failed open on day 200 loses steam from day 150.
+5. **The formula is Napier's, in metric:** 0.247 kg an hour × (orifice in mm)² × (gauge pressure in
+   bar + 1.013), for 24 hours a day. A trap that failed open loses all of that, a leaking one a
+   quarter, and one that failed closed nothing. The formula assumes choked flow, so it's high below
+   about 0.7 bar gauge. At 0 bar gauge the line is off, and nothing is lost.
+
+The rest are smaller.
 - A day's steam is rounded to the gram and its cost to the cent, halves up, once for each trap-day.
   Everything else is a sum of those.
 - A trap that's both failed and good on one day was found failed and then repaired. Other surveys of
