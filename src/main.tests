@@ -243,6 +243,21 @@ test "a tag with a no-break space after it isn't billed as a second trap" with s
   })
 }
 
+test "a repair whose tag is in small letters isn't taken for another trap's" with scenarios {
+  with_ledger(["price 2025-01-01 30"], () => {
+    write_file("a.csv", "{header}ST-1,2025-03-01,Laundry,3,7,good\n")
+    write_file("b.csv", "{header}ST-1,2026-03-01,Laundry,3,7,failed_open\n")
+    write_file("mistyped.csv", "{header}st-1,2026-03-10,Laundry,3,7,good\n")
+    write_file("retyped.csv", "{header}ST-1,2026-03-10,Laundry,3,7,good\n")
+    for command in ["load 2025 a.csv", "load 2026 b.csv"] { _ = output(command) }
+
+    expect refusal("load repairs mistyped.csv")
+      == `trap "st-1" looks like "ST-1", but has other capitals`
+    _ = output("load repairs retyped.csv")
+    expect output("report --to 2026-12-31").ends_with("total,192,82081.920,2463.36\n")
+  })
+}
+
 fn chars_where(is_wanted: fn(Char) -> Bool) -> List<Char> {
   var found = List<Char>()
   for code in 0..=0xffff {
