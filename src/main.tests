@@ -280,31 +280,25 @@ type Disguise =
 
 const plain_name = "É 1"
 
-fn disguised(disguise: Disguise) -> Text {
+fn disguised(name: Str, disguise: Disguise) -> Text {
   match disguise {
-    :space_before(pick) => "{spaces[Int(pick) % spaces.size]}{plain_name}"
-    :space_after(pick) => "{plain_name}{spaces[Int(pick) % spaces.size]}"
-    :other_space(pick) => "É{spaces[Int(pick) % spaces.size]}1"
+    :space_before(pick) => "{spaces[Int(pick) % spaces.size]}{name}"
+    :space_after(pick) => "{name}{spaces[Int(pick) % spaces.size]}"
+    :other_space(pick) => name.replace(" ", "{spaces[Int(pick) % spaces.size]}")
     :invisible(pick, at) => {
-      var chars = plain_name.char_list()
+      var chars = name.char_list()
       chars.insert(Int(at) % (chars.size + 1), invisibles[Int(pick) % invisibles.size])
       chars.map(c => "{c}").join("")
     }
-    :separate_accent => "E\u{301} 1"
+    :separate_accent => unicode.nfd(name)
   }
 }
 
 // How a second spelling reaches the ledger.
 type Arrival = same_file | next_round | correction
 
-test "however a name is disguised, one trap is never billed as two, nor one area" (
-  disguise: Disguise,
-  is_area: Bool,
-  is_disguised_first: Bool,
-  arrival: Arrival,
-) with scenarios {
-  var spellings: List<Text> = [plain_name, disguised(disguise)]
-  if is_disguised_first { spellings.reverse() }
+// Tries to load both spellings of a trap or an area. Just one has to be reported on.
+fn expect_one_name(spellings: [Text], is_area: Bool, arrival: Arrival) {
   rows = List.filled_by(2, at => {
     (trap, area) = if is_area { ("T{at}", spellings[at]) } else { (spellings[at], "North") }
     "{trap},2019-01-01,{area},3,7,failed_open\n"
@@ -326,6 +320,33 @@ test "however a name is disguised, one trap is never billed as two, nor one area
     by = if is_area { "area" } else { "trap" }
     expect output("report --to 2019-01-10 --by {by}").lines().size == 3
   })
+}
+
+test "however a name is disguised, one trap is never billed as two, nor one area" (
+  disguise: Disguise,
+  is_area: Bool,
+  is_disguised_first: Bool,
+  arrival: Arrival,
+) with scenarios {
+  var spellings: List<Text> = [plain_name, disguised(plain_name, disguise)]
+  if is_disguised_first { spellings.reverse() }
+  expect_one_name(spellings, is_area, arrival)
+}
+
+const letters = chars_where(c => unicode.is_upper(c) or unicode.is_lower(c))
+
+test "whatever its capitals, one trap is never billed as two, nor one area" (
+  picks: [u16; 3],
+  disguise: Disguise?,
+  is_area: Bool,
+  is_capitals_first: Bool,
+  arrival: Arrival,
+) with scenarios {
+  name = plain_name + picks.map(pick => "{letters[Int(pick) % letters.size]}").join("")
+  var spellings: List<Text> = [unicode.lower(name), unicode.upper(name)]
+  if is_capitals_first { spellings.reverse() }
+  if disguise is some(chosen) { spellings[1] = disguised(spellings[1], chosen) }
+  expect_one_name(spellings, is_area, arrival)
 }
 
 test "a name can't hide a line break or a terminal's escape, or be only a blank" with scenarios {

@@ -18,6 +18,16 @@ test "names that look different are accepted, in any script" {
   expect problem(["T1"], traps) is none
 }
 
+test "every letter of every alphabet is the same name as its capital and its small letter" {
+  for code in 0..=0x1ffff {
+    letter = Char.of(u32(code)) else continue
+    name = "T{letter}"
+    for other in ["T{unicode.upper("{letter}")}", "T{unicode.lower("{letter}")}"] {
+      if other != name { expect problem([name], [other]) is not none }
+    }
+  }
+}
+
 test "a ledger that already has odd names can go on using them" {
   traps: List<Name> = ["T1", "T1\u{a0}", "T\u{2028}2"]
   expect problem(traps, traps) is none
