@@ -6,9 +6,9 @@ Each has the answer that the program takes today.
 1. **May a survey be dated in the future?** Yes, and `load` only prints the round's first and last
    dates. So a failure that's typed as 2062 for 2026 gets an onset decades away, and isn't billed until
    it's corrected. The alternative is to refuse such a date, as `bill` does.
-2. **Are T1 and t1 one trap?** No, and neither are T1 and T-1, or names with like letters from two
-   alphabets. If both are failed, both are billed, and `load` doesn't say that a tag is new. The
-   alternative is to refuse a new tag that differs only in case, or to keep a list of the plant's traps.
+2. **Are Maße and Masse, or Kır and Kir, one name?** They differ in more than case, but each pair is
+   the same in capitals. So the second of a pair is refused: ß counts as ss, and i, ı, I and İ as one
+   letter. Other accents always count, so a Greek name that drops them in capitals is another name.
 
 ## Rules that must always hold
 1. A failure's onset is a whole number of days after the last good survey, midway to the failed one,
@@ -46,11 +46,14 @@ The rest are smaller.
   Everything else is a sum of those.
 - A trap that's both failed and good on one day was found failed and then repaired. Other surveys of
   one trap on one day are taken in the order of their rounds' names.
-- Names of traps, areas and rounds are one line of text, and are compared exactly, so T1 isn't t1.
-- A name that's new to the ledger is refused if it differs from another of its kind only in spaces,
-  invisible characters or how an accent was typed. To change such a spelling, first remove the entries
-  that have the old one. A new name is also refused if it's blank, or has a control character or a
-  mark that changes the direction of text.
+- Names of traps, areas and rounds are one line of text, and a command needs their exact spelling.
+- A name that's new to the ledger is refused if it differs from another of its kind, in the ledger or
+  the same file, only in capital and small letters, spaces, invisible characters or how an accent was
+  typed. The message gives both. To change such a spelling, first remove the entries that have the
+  old one. A new name is also refused if it's blank, or has a control character or a mark that changes
+  the direction of text.
+- A name that a round already has can always be used, even if the ledger has another spelling of it.
+  Those are then two traps, areas or rounds.
 - An orifice is over 0 and at most 100 mm, to three places. A pressure is from 0 to 350 bar gauge,
   and a price from 0 to a billion, each to two places.
 - A file is UTF-8 with commas. Its columns may be in any order, other columns are ignored, and cells

@@ -118,7 +118,7 @@ the command, and isn't ruled out. They take each tag to be a different trap.
   real kills too.
 - That a log that's cut short or has a byte changed is refused, unless no change is affected, and so
   is a copy that lacks files that it needs. Its files are then left as they were.
-- That hidden characters don't make one trap or area into two, and that stray quotes in a file don't
-  lose a row.
+- That hidden characters or other capitals don't make one trap or area into two, and that stray
+  quotes in a file don't lose a row.
 - That commands which run at once act as if they took turns.
 - Reading and writing CSV, the totals that are printed, the command line and the exit codes.

@@ -25,7 +25,7 @@ pub fn check(ledger: Ledger, round: Name, entries: Round) fails BadName {
 }
 
 fn check_kind(kind: Str, known: Set<Name>, given: [Name]) fails BadName {
-  var by_look = Map.of(known.keys(), name => (look(name), name))
+  var by_look = Map.of(known.keys(), name => (without_case(look(name)), name))
   for name in given {
     if known.has(name) { continue }
 
@@ -34,12 +34,8 @@ fn check_kind(kind: Str, known: Set<Name>, given: [Name]) fails BadName {
       fail BadName { problem: "{kind} {spell(name)} must be one line of visible text" }
     }
 
-    other = by_look.get_or_insert(seen, name)
-    if other != name {
-      fail BadName {
-        problem: "{kind} {spell(name)} looks like {spell(other)}, but is spelled differently",
-      }
-    }
+    other = by_look.get_or_insert(without_case(seen), name)
+    if other != name { fail BadName { problem: "{kind} {likeness(name, other)}" } }
   }
 }
 
@@ -51,6 +47,20 @@ fn look(name: Str) -> Text {
   }
 
   unicode.nfc(unicode.words(visible).join(" "))
+}
+
+// Unicode's folding leaves out Turkish, in which the capital of ı is I and that of i is İ. So here
+// those four are one letter. Accents are kept apart from their letters, to reach the dot of İ.
+fn without_case(name: Str) -> Text {
+  unicode.fold_full(unicode.nfd(name)).replace("ı", "i").replace("i\u{307}", "i")
+}
+
+fn likeness(name: Str, other: Str) -> Text {
+  if look(name) == look(other) {
+    "{spell(name)} looks like {spell(other)}, but is spelled differently"
+  } else {
+    "\"{name}\" looks like \"{other}\", but has other capitals"
+  }
 }
 
 // Gives the number of each character outside ASCII, so that a message can show what differs.

@@ -14,7 +14,7 @@ fn problem(known: [Name], traps: [Name], round: Name = "autumn") -> Text? {
 }
 
 test "names that look different are accepted, in any script" {
-  traps: List<Name> = ["t1", "T 1", "T10", "É1", "E1", "蒸気\u{3000}1", "تله\u{200c}ها"]
+  traps: List<Name> = ["T-1", "T 1", "T10", "É1", "E1", "蒸気\u{3000}1", "تله\u{200c}ها"]
   expect problem(["T1"], traps) is none
 }
 
@@ -28,12 +28,30 @@ test "every letter of every alphabet is the same name as its capital and its sma
   }
 }
 
+test "a name in other capitals is refused, with both spellings as they were typed" {
+  (old_name, new_name) = each(
+    ("Färberei", "FÄRBEREI"),
+    ("Straße", "STRASSE"),
+    ("Котельная", "котельная"),
+    ("ΑΤΜΌΣ", "ατμός"),
+    ("Işık", "IŞIK"),
+    ("İpek", "ipek"),
+    ("É 1", "e\u{301}\u{a0}1"),
+  )
+
+  refusal = "trap \"{new_name}\" looks like \"{old_name}\", but has other capitals"
+  expect problem([old_name], [new_name]) == refusal
+  expect problem(["T1"], [old_name, new_name]) == refusal
+}
+
 test "a ledger that already has odd names can go on using them" {
-  traps: List<Name> = ["T1", "T1\u{a0}", "T\u{2028}2"]
+  traps: List<Name> = ["T1", "t1", "T1\u{a0}", "T\u{2028}2"]
   expect problem(traps, traps) is none
 }
 
 test "a round can't look like another" {
   expect problem(["T1"], ["T1"], round: "spring  1")
     == `round "spring  1" looks like "spring 1", but is spelled differently`
+  expect problem(["T1"], ["T1"], round: "Spring 1")
+    == `round "Spring 1" looks like "spring 1", but has other capitals`
 }
