@@ -54,6 +54,8 @@ The rest are smaller.
   the direction of text.
 - A name that a round already has can always be used, even if the ledger has another spelling of it.
   Those are then two traps, areas or rounds.
+- `load` lists new traps after its usual line, in the order of `show`, and none if nothing changed. A
+  trap whose entries were all removed is new again.
 - An orifice is over 0 and at most 100 mm, to three places. A pressure is from 0 to 350 bar gauge,
   and a price from 0 to a billion, each to two places.
 - A file is UTF-8 with commas. Its columns may be in any order, other columns are ignored, and cells

@@ -57,6 +57,12 @@ total,,60,17377.230,521.40
 | `bill --to DATE` | Charges for all the loss to that day that no earlier bill has. If a correction has changed what was billed, it charges or credits the difference. |
 | `rounds`, `show ROUND`, `prices`, `bills`, `show-bill NUMBER` | Print what the ledger holds, as CSV. |
 
+A new tag, area or round name is refused if it differs from another only in capitals, spacing or
+hidden characters. But ST-1 and ST1 are two traps, since no program can tell whether they're one, and
+so are tags with like letters from two alphabets. A repair that's loaded under one doesn't end the
+other's loss. So that you can see such a slip, `load` prints `new trap: TAG` for each trap that no
+round had until then, unless the ledger had no rounds.
+
 It exits with 1 if it refuses a command, 2 for a wrong command line, 3 if the ledger's files can't be
 read or written or are damaged, and 4 if its output was lost. After a crash or a 3, run the command
 again: no change is made twice.

@@ -66,6 +66,37 @@ test "a round is loaded, listed and shown" with scenarios {
   })
 }
 
+test "a load lists the traps that no round had, as show orders them" with scenarios {
+  with_ledger(["load first first.csv", "load second correction.csv"], () => {
+    rows = ["T4", "T3", "T10", "T2", "T-1", "007"].map(trap => "{trap},2019-03-01,North,3,7,good\n")
+    write_file("third.csv", header + rows.join(""))
+    expect output("load third third.csv") == """
+      loaded third: 6 entries, from 2019-03-01 to 2019-03-01
+      new trap: 007
+      new trap: T-1
+      new trap: T10
+      new trap: T4
+
+      """
+    expect output("load third third.csv") == "no change: the ledger has that already\n"
+  })
+}
+
+test "a load lists no traps if the ledger had no rounds" with scenarios {
+  setup: List<Str> = each([], ["price 2019-01-01 30"], ["load a correction.csv", "withdraw a"])
+  with_ledger(setup, () => {
+    expect run_command("books load first first.csv").stdout
+      == "loaded first: 2 entries, from 2019-01-01 to 2019-01-01\n"
+  })
+}
+
+test "a trap is new again once its last entry is struck" with scenarios {
+  with_ledger(["load first first.csv", "strike first T2"], () => {
+    expect output("load second second.csv")
+      == "loaded second: 2 entries, from 2019-02-01 to 2019-02-02\nnew trap: T2\n"
+  })
+}
+
 test "a load that's refused leaves nothing behind" with scenarios {
   with_ledger(["load first first.csv"], () => {
     before = output("rounds")

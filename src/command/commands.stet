@@ -13,7 +13,7 @@ import rules/report { Grouping, Query }
 import rules/survey { Name }
 import storage/store
 import ./arguments { Command, Report, span }
-import ./new_names { BadName }
+import ./new_names { BadName, new_traps }
 import ./round_file
 import ./tables
 
@@ -66,13 +66,17 @@ fn carry_out(folder: Path, command: Command) -> Text {
   }
 }
 
+// It lists the new traps, since a tag that's mistyped as ST1 for ST-1 can't be told from one.
 fn load(folder: Path, round: Name, entries: Round) -> Text {
+  var added = List<Name>()
   outcome = store.change(folder, ledger => {
     new_names.check(ledger, round, entries)
+    if not ledger.rounds.is_empty() { added = new_traps(ledger, entries) }
     :load(round, entries)
   })
 
-  confirm(outcome, "loaded {round}: {describe(entries)}")
+  notices = added.map(trap => "\nnew trap: {trap}").join("")
+  confirm(outcome, "loaded {round}: {describe(entries)}{notices}")
 }
 
 // It says how many entries were added, since a mistyped tag adds one in place of replacing it.

@@ -9,6 +9,16 @@ import rules/survey { Name }
 // The text says which name, and why.
 pub data BadName { problem: Text }
 
+// The traps of these entries that no round has, in order of their tags.
+pub fn new_traps(ledger: Ledger, entries: Round) -> List<Name> {
+  claim every trap: Name {
+    result.has(trap)
+      == (entries.has(trap) and every round: Name { ledger.entry(round, trap) is none })
+  }
+
+  entries.keys().filter(trap => not ledger.rounds.any((_, loaded) => loaded.has(trap))).sorted()
+}
+
 // Checks the names that these entries would bring into the ledger.
 pub fn check(ledger: Ledger, round: Name, entries: Round) fails BadName {
   var traps = Set<Name>(), areas = Set<Name>()
