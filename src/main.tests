@@ -256,12 +256,31 @@ test "bills add up to the report, and a correction doesn't alter one that's issu
   })
 }
 
+fn set_clock(to: Str) {
+  now = time.parse(to) else panic("it's a time")
+  move_clock(now - Moment.from_ms(checkpoint().at))
+}
+
 test "a bill can run to today in UTC, and not to tomorrow" with scenarios {
   with_ledger(two_failures, () => {
-    now = time.parse(each("2030-06-01T00:01:00Z", "2030-06-01T23:59:00Z")) else panic("it's a time")
-    move_clock(now - Moment.from_ms(checkpoint().at))
+    set_clock(each("2030-06-01T00:01:00Z", "2030-06-01T23:59:00Z"))
     expect refusal("bill --to 2030-06-02") == "a bill can't charge for days that haven't come yet"
     expect output("bill --to 2030-06-01") == "issued bill 1, to 2030-06-01\n"
+  })
+}
+
+test "a failure that's typed as 2062 for 2026 is refused, and doesn't go unbilled" with scenarios {
+  with_ledger(["price 2025-01-01 30"], () => {
+    set_clock("2027-01-07T12:00:00Z")
+    write_file("a.csv", "{header}ST-1,2025-03-01,Laundry,3,7,good\n")
+    write_file("mistyped.csv", "{header}ST-1,2062-03-01,Laundry,3,7,failed_open\n")
+    write_file("retyped.csv", "{header}ST-1,2026-03-01,Laundry,3,7,failed_open\n")
+    _ = output("load 2025 a.csv")
+
+    expect refusal("load 2026 mistyped.csv")
+      == "mistyped.csv: line 2: the date 2062-03-01 is later than tomorrow in UTC"
+    _ = output("load 2026 retyped.csv")
+    expect output("bill --to 2026-12-31") == "issued bill 1, to 2026-12-31\n"
   })
 }
 
