@@ -284,6 +284,41 @@ test "a failure that's typed as 2062 for 2026 is refused, and doesn't go unbille
   })
 }
 
+type DaysAhead = Int where -700_000 <= it <= 2_900_000
+
+test "a file gets into the ledger just if all its surveys could have been made by now" (
+  days_ahead: [DaysAhead; 3],
+  is_correction: Bool,
+) with scenarios {
+  expect_dates_checked(days_ahead, is_correction, "12:00")
+}
+
+test "a survey can be dated tomorrow in UTC, and no later, at any hour" with scenarios {
+  expect_dates_checked([0, each(1, 2), -1], each(false, true), each("00:01", "23:59"))
+}
+
+// Loads or corrects by a file that has a survey for each of these days after today.
+fn expect_dates_checked(days_ahead: [Int], is_correction: Bool, time_of_day: Str) {
+  today = time.Date { year: 2030, month: 12, day: 31 }
+  dates = days_ahead.map(days => time.Date.from_day_number(today.day_number() + days))
+  rows = List.filled_by(dates.size, at => "T{at},{dates[at]},North,3.000,7.00,leaking\n")
+  (command, round) = if is_correction { ("correct", "first") } else { ("load", "second") }
+
+  with_ledger(["load first first.csv"], () => {
+    set_clock("{today}T{time_of_day}:00Z")
+    write_file("new.csv", header + rows.join(""))
+    if days_ahead.find_where(days => days > 1) is some(at) {
+      before = output("rounds")
+      expect refusal("{command} {round} new.csv")
+        == "new.csv: line {at + 2}: the date {dates[at]} is later than tomorrow in UTC"
+      expect output("rounds") == before and output("show first") == first_round
+    } else {
+      _ = output("{command} {round} new.csv")
+      expect output("show {round}") == header + rows.join("")
+    }
+  })
+}
+
 test "a tag with a no-break space after it isn't billed as a second trap" with scenarios {
   with_ledger(two_failures, () => {
     write_file("third.csv", "{header}T1\u{a0},2019-03-01,North,3,7,failed_open\n")
