@@ -3,10 +3,7 @@
 ## Open questions about the spec
 Each has the answer that the program takes today.
 
-1. **May a survey be dated in the future?** Yes, and `load` only prints the round's first and last
-   dates. So a failure that's typed as 2062 for 2026 gets an onset decades away, and isn't billed until
-   it's corrected. The alternative is to refuse such a date, as `bill` does.
-2. **Are Maße and Masse, or Kır and Kir, one name?** They differ in more than case, but each pair is
+1. **Are Maße and Masse, or Kır and Kir, one name?** They differ in more than case, but each pair is
    the same in capitals. So the second of a pair is refused: ß counts as ss, and i, ı, I and İ as one
    letter. Other accents always count, so a Greek name that drops them in capitals is another name.
 
@@ -61,6 +58,9 @@ The rest are smaller.
 - A file is UTF-8 with commas. Its columns may be in any order, other columns are ignored, and cells
   are trimmed. It's refused whole if it has a faulty row, a trap that's listed twice or no entries,
   or if two columns have one name.
+- `load` and `correct` refuse a file that has a survey dated later than tomorrow in UTC, and give its
+  line and date. They do so even if the ledger has that very entry, which still counts, and can be
+  corrected or struck. Prices and reports may have future dates.
 - A quoted cell may have several lines. The file is refused if the first and last of them have enough
   commas to be parts of two rows, as between two ditto marks.
 - Loading a round again changes nothing if its entries are the same, and is refused if they differ.

@@ -48,7 +48,7 @@ total,,60,17377.230,521.40
 
 | Command | What it does |
 |-|-|
-| `load ROUND FILE` | Loads a round, with one row for each trap. A condition is `good`, `failed_open`, `failed_closed` or `leaking`. Load a repair as a `good` row on its day. |
+| `load ROUND FILE` | Loads a round, with one row for each trap. A condition is `good`, `failed_open`, `failed_closed` or `leaking`. Load a repair as a `good` row on its day. No date may be later than tomorrow in UTC, here or in a correction. |
 | `correct ROUND FILE` | Replaces or adds the entries that the file lists, and leaves the round's others. |
 | `strike ROUND TRAP`, `withdraw ROUND` | Removes one entry, or a whole round. |
 | `price DATE PRICE`, `remove-price DATE` | Sets the price of a tonne of steam from that day on, or removes it. |

@@ -284,6 +284,28 @@ test "a failure that's typed as 2062 for 2026 is refused, and doesn't go unbille
   })
 }
 
+test "a future survey that a ledger already has still counts, and can be removed" with scenarios {
+  with_ledger(["load first first.csv", "price 2019-01-01 30"], () => {
+    // While the clock is ahead, this saves what an earlier version would have.
+    write_file(
+      "a.csv",
+      "{header}T1,2062-03-01,North,3,7,leaking\nT2,2062-03-01,South,3,7,leaking\n",
+    )
+    move_clock(24h * 365 * 60)
+    _ = output("load second a.csv")
+    asked = "report --to 2062-12-31"
+    before = output(asked)
+    move_clock(24h * -365 * 60)
+    expect refusal("load second a.csv").contains("2062-03-01")
+    expect output(asked) == before
+
+    _ = output("correct second correction.csv")
+    _ = output("strike second T2")
+    _ = output("price 2062-01-01 40")
+    expect output("rounds").ends_with("second,2,2019-02-11,2019-02-11\n")
+  })
+}
+
 type DaysAhead = Int where -700_000 <= it <= 2_900_000
 
 test "a file gets into the ledger just if all its surveys could have been made by now" (

@@ -6,6 +6,7 @@ import error
 import io
 import time { Date }
 import rules/billing { BadBillDate }
+import rules/days { Day }
 import rules/ledger { Change, Ledger, Outcome, Refusal, Round }
 import rules/losses
 import rules/prices { NoPrice }
@@ -122,7 +123,7 @@ fn issue_bill(folder: Path, to: Date) -> Text {
     }
   }
 
-  today = time.date(Clock.now()).day_number()
+  today = utc_today()
   var number = 0
   outcome = store.change(folder, ledger => {
     number = ledger.bills.size + 1
@@ -163,8 +164,10 @@ fn total_losses(ledger: Ledger, asked: Report) -> Text {
 
 fn read_round(file: cli.File) -> Round {
   text = io.read_text(file.path()) catch e { fail Failure.refused(e.unquoted()) }
-  round_file.parse(text) catch e { fail Failure.refused("{file.text()}: {e.problem}") }
+  round_file.parse(text, utc_today()) catch e { fail Failure.refused("{file.text()}: {e.problem}") }
 }
+
+fn utc_today() -> Day { time.date(Clock.now()).day_number() }
 
 // The dates are there so that a mistyped year stands out.
 fn describe(entries: Round) -> Text {

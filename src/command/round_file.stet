@@ -1,6 +1,7 @@
 // A round as CSV, with a row for each trap.
 import csv
 import time
+import rules/days { Day }
 import rules/ledger { Round }
 import rules/survey { BarGauge, Condition, Millimeters, Name, Survey }
 
@@ -19,8 +20,10 @@ Row is csv.Csv
 pub data BadRound { problem: Text }
 
 // Reads every row or fails, so that no part of a faulty file is loaded.
-pub fn parse(text: Str) -> Round fails BadRound {
-  entries = read_rows(text) catch e {
+pub fn parse(text: Str, today: Day) -> Round fails BadRound {
+  claim if succeeds { result.all((_, entry) => entry.day <= today + 1) }
+
+  entries = read_rows(text, today) catch e {
     match e {
       BadRound(bad) => fail bad
       csv.ParseError(cause) => fail BadRound { problem: "{cause}" }
@@ -32,7 +35,7 @@ pub fn parse(text: Str) -> Round fails BadRound {
   entries
 }
 
-fn read_rows(text: Str) -> Round {
+fn read_rows(text: Str, today: Day) -> Round {
   options = csv.RecordOptions { trim_cells: true, unescape_formulas: true }
   var entries: Round = Map(), reader = csv.named_reader(text, ',')
   check_is_one_row(reader.names, reader.line)
@@ -41,6 +44,13 @@ fn read_rows(text: Str) -> Round {
     row = reader.decode<Row>(options)
     if entries.has(row.trap) {
       fail BadRound { problem: "line {reader.line}: trap {row.trap} is listed twice" }
+    }
+
+    // Today is UTC's, and a plant east of Greenwich may be in tomorrow already.
+    if row.date.day_number() > today + 1 {
+      fail BadRound {
+        problem: "line {reader.line}: the date {row.date} is later than tomorrow in UTC",
+      }
     }
 
     entries[row.trap] = Survey {

@@ -1,14 +1,19 @@
 const header = "trap,date,area,orifice_mm,pressure_barg,condition\n"
 
+// Reads a file on the calendar's last day, when no date is in the future.
+fn parse_any_day(text: Str) -> Round {
+  parse(text, time.Date { year: 9999, month: 12, day: 31 }.day_number())
+}
+
 fn problem(rows: Str) -> Text {
-  _ = parse("{header}{rows}") catch e { return e.problem }
+  _ = parse_any_day("{header}{rows}") catch e { return e.problem }
   "none"
 }
 
 test "a spreadsheet's file is read, whatever its columns' order" {
   text = "\u{feff}condition,note,trap, area,date,orifice_mm,pressure_barg\r\n"
     + "leaking,hisses,T1 ,\"Dye, east\",2025-02-01,3.2,7\r\n"
-  expect format(parse(text)) == "{header}T1,2025-02-01,\"Dye, east\",3.200,7.00,leaking\n"
+  expect format(parse_any_day(text)) == "{header}T1,2025-02-01,\"Dye, east\",3.200,7.00,leaking\n"
 }
 
 test "a faulty row is refused, with its line" {
@@ -28,14 +33,14 @@ test "a faulty row is refused, with its line" {
 
 test "ditto marks in a column of notes don't swallow a row" {
   text = "note,{header}\",T1,2025-02-01,A,3,7,failed_open\n\",T2,2025-02-01,A,3,7,good\n"
-  expect parse(text) fails BadRound {
+  expect parse_any_day(text) fails BadRound {
     problem: "line 2: a quote runs on into another row, so close it or double it",
   }
 }
 
 test "a stray quote in the header doesn't swallow the first row" {
   text = "{header.trim()},\"note\nT1,2025-02-01,A,3,7,leaking,\"\nT2,2025-02-01,A,3,7,good,\n"
-  expect parse(text) fails BadRound {
+  expect parse_any_day(text) fails BadRound {
     problem: "line 1: a quote runs on into another row, so close it or double it",
   }
 }
@@ -73,27 +78,27 @@ test "whatever its notes are, a file is refused or gives every row" (
     plain.add("{row}\n")
   }
 
-  entries = parse(noted) catch _ {
+  entries = parse_any_day(noted) catch _ {
     expect notes.any(note => not note.is_sound)
     return
   }
 
-  expect entries == parse(plain)
+  expect entries == parse_any_day(plain)
 }
 
 test "a tag that looks like a number is marked, so that a spreadsheet keeps it" {
-  entries = parse("{header}007,2025-02-01,A,3,7,good\n")
+  entries = parse_any_day("{header}007,2025-02-01,A,3,7,good\n")
   expect format(entries).contains("'007")
-  expect parse(format(entries)).keys() == ["007"]
+  expect parse_any_day(format(entries)).keys() == ["007"]
 }
 
 test "a round that's written reads back the same" (entries: Round) {
-  if not entries.is_empty() { expect parse(format(entries)) == entries }
+  if not entries.is_empty() { expect parse_any_day(format(entries)) == entries }
 }
 
 test "a damaged file is read or refused, and never panics" (position: u16, new_byte: u8?) {
   var input = copy "{header}T1,2025-02-01,\"Dye, east\",3.200,7.00,leaking\n".bytes
   at = Int(position) % input.size
   if new_byte is some(byte) { input[at] = byte } else { input.truncate(at) }
-  _ = parse(input.utf8_lossy()) catch _ { return }
+  _ = parse_any_day(input.utf8_lossy()) catch _ { return }
 }
