@@ -16,6 +16,17 @@ test "a spreadsheet's file is read, whatever its columns' order" {
   expect format(parse_any_day(text)) == "{header}T1,2025-02-01,\"Dye, east\",3.200,7.00,leaking\n"
 }
 
+test "a spreadsheet's empty row is skipped" {
+  text = "{header}T1,2025-02-01,A,3.000,7.00,good\n"
+  expect format(parse_any_day("{text},,,,,\n")) == text
+}
+
+test "two columns that are ignored may have one name" {
+  row = "T1,2025-02-01,A,3.000,7.00,good"
+  text = "{header.trim()},notes,notes\n{row},loud,by the door\n"
+  expect format(parse_any_day(text)) == "{header}{row}\n"
+}
+
 test "a faulty row is refused, with its line" {
   expect problem("") == "it has no entries"
   expect problem("T1,2025-02-01,A,3,7,good\nT1,2025-02-02,A,3,7,good\n")
