@@ -97,6 +97,78 @@ test "whatever its notes are, a file is refused or gives every row" (
   expect entries == parse_any_day(plain)
 }
 
+// A row of a spreadsheet. One that's blank may be narrower or wider than the header.
+type SheetRow = entry | blank(List<Blank>) | stray(column: u8, Stray)
+
+table Blank | cell: Str {
+  empty     | ""
+  spaces    | "  "
+  tab       | "\t"
+  quoted    | `" "`
+}
+
+// All that's in a row which isn't blank, and isn't an entry either.
+table Stray | cell: Str {
+  word      | "leaks"
+  zero      | "0"
+  comma     | `","`
+  mark      | "'"
+  no_break  | "\u{a0}"
+}
+
+table Heading | cell: Str {
+  notes       | "notes"
+  padded      | " notes "
+  unnamed     | ""
+  space       | " "
+}
+
+type Sheet = List<SheetRow> where it.size <= 8
+type IgnoredColumns = List<(Column, Heading)> where it.size <= 4
+
+test "empty rows and ignored columns change nothing, and no other row is skipped" (
+  sheet: Sheet,
+  ignored: IgnoredColumns,
+  is_crlf: Bool,
+  is_ended: Bool,
+) {
+  var headings = Text(header.trim())
+  for (column, heading) in ignored { headings = with_cell(headings, column, heading.cell) }
+
+  var lines: List<Text> = [headings], plain = Text(header)
+  for at, row in sheet {
+    match row {
+      :entry => {
+        var line = "T{at},2025-02-0{at + 1},A,3.000,7.00,leaking"
+        plain.add("{line}\n")
+        for (column, _) in ignored { line = with_cell(line, column, "hisses") }
+        lines.push(line)
+      }
+      :blank(cells) => lines.push(cells.map(blank => blank.cell).join(","))
+      :stray(column, stray) => {
+        var cells = List.filled(6 + ignored.size, Text(""))
+        cells[Int(column) % cells.size] = stray.cell
+        lines.push(cells.join(","))
+      }
+    }
+  }
+
+  if is_ended { lines.push("") }
+  first_stray = sheet.find_where(row => row is :stray(_, _))
+  entries = parse_any_day(lines.join(if is_crlf { "\r\n" } else { "\n" })) catch e {
+    if first_stray is some(at) {
+      expect e.problem.ends_with("on line {at + 2}")
+    } else {
+      expect plain == header and e.problem == "it has no entries"
+    }
+
+    return
+  }
+
+  expect first_stray is none and plain != header
+  expect format(entries) == plain
+}
+
 test "a tag that looks like a number is marked, so that a spreadsheet keeps it" {
   entries = parse_any_day("{header}007,2025-02-01,A,3,7,good\n")
   expect format(entries).contains("'007")
