@@ -19,6 +19,8 @@ Each has the answer that the program takes today.
    where nothing is left to show the loss: if changes.count has gone back along with the log, as in
    an old backup, or is lost along with every record that was written since there was one.
 8. A ledger that can't be read can't be changed, and its files are left as they were found.
+9. A file is loaded whole or changes nothing, and no row that holds anything is skipped.
+10. A ledger that an earlier version wrote still opens, and gives the same reports and bills.
 
 ## Other rules
 The owner has settled these five.
@@ -57,7 +59,9 @@ The rest are smaller.
   and a price from 0 to a billion, each to two places.
 - A file is UTF-8 with commas. Its columns may be in any order, other columns are ignored, and cells
   are trimmed. It's refused whole if it has a faulty row, a trap that's listed twice or no entries,
-  or if two columns have one name.
+  or if it has one of the six needed columns twice. Columns that are ignored may share a name.
+- A row after the header is skipped if its cells, however many, hold only spaces and tabs. It still
+  counts in the line numbers of messages. A row with anything else, in any column, is an entry.
 - `load` and `correct` refuse a file that has a survey dated later than tomorrow in UTC, and give its
   line and date. They do so even if the ledger has that very entry, which still counts, and can be
   corrected or struck. Prices and reports may have future dates.

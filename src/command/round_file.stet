@@ -1,5 +1,6 @@
 // A round as CSV, with a row for each trap.
 import csv
+import system
 import time
 import rules/days { Day }
 import rules/ledger { Round }
@@ -36,21 +37,15 @@ pub fn parse(text: Str, today: Day) -> Round fails BadRound {
 }
 
 fn read_rows(text: Str, today: Day) -> Round {
-  options = csv.RecordOptions { trim_cells: true, unescape_formulas: true }
-  var entries: Round = Map(), reader = csv.named_reader(text, ',')
-  check_is_one_row(reader.names, reader.line)
-  while reader.next() {
-    check_is_one_row(reader.row, reader.line)
-    row = reader.decode<Row>(options)
+  var entries: Round = Map()
+  each_row(text, (row, line) => {
     if entries.has(row.trap) {
-      fail BadRound { problem: "line {reader.line}: trap {row.trap} is listed twice" }
+      fail BadRound { problem: "line {line}: trap {row.trap} is listed twice" }
     }
 
     // Today is UTC's, and a plant east of Greenwich may be in tomorrow already.
     if row.date.day_number() > today + 1 {
-      fail BadRound {
-        problem: "line {reader.line}: the date {row.date} is later than tomorrow in UTC",
-      }
+      fail BadRound { problem: "line {line}: the date {row.date} is later than tomorrow in UTC" }
     }
 
     entries[row.trap] = Survey {
@@ -60,10 +55,62 @@ fn read_rows(text: Str, today: Day) -> Round {
       pressure: row.pressure_barg,
       condition: row.condition,
     }
-  }
+  })
 
   entries
 }
+
+// Passes on each row that isn't empty, with the line on which it begins.
+fn each_row(text: Str, handle: fn(Row, Int) fails BadRound) {
+  options = csv.RecordOptions { trim_cells: true, unescape_formulas: true }
+  var reader = csv.named_line_reader_with(csv.Options {
+    header_rules: csv.HeaderRules { duplicate_names: :first },
+    max_row_bytes: system.no_limit,
+  })
+
+  for line in text.lines() {
+    had_header = not reader.names.is_empty()
+    match reader.add_line(line) {
+      :need_input => if not had_header { check_header(reader.names, reader.line) }
+      :row if is_empty_row(reader.row) => {}
+      :row => {
+        check_is_one_row(reader.row, reader.line)
+        handle(reader.decode<Row>(options), reader.line)
+      }
+      :invalid(:wrong_cell_count) if is_empty_raw_row(reader.raw_lines()) => {}
+      :invalid(kind) => fail invalid_row(reader, kind)
+    }
+  }
+
+  if reader.end() is :invalid(kind) { fail invalid_row(reader, kind) }
+}
+
+// Only the columns that are ignored may share a name.
+fn check_header(names: [Text], line: Int) {
+  check_is_one_row(names, line)
+  for needed in csv.column_names<Row>() {
+    if names.count(name => trimmed(name) == needed) > 1 {
+      fail BadRound { problem: "two columns have the same name, {needed}, on line {line}" }
+    }
+  }
+}
+
+fn invalid_row(reader: csv.LineReader, kind: csv.ErrorKind) -> csv.ParseError {
+  csv.ParseError { line: Size(reader.error_line()), kind }
+}
+
+// The reader keeps no cells of a row that isn't as wide as the header, so this reads it again.
+fn is_empty_raw_row(raw: [u8]) -> Bool {
+  text = raw.utf8() else panic("it's whole lines of a text")
+  var reader = csv.reader_with_blank_lines(text, ',')
+  rows = reader.read_all() catch _ { return false }  // It has a stray quote or CR.
+  rows.all(cells => is_empty_row(cells))
+}
+
+fn is_empty_row(cells: [Text]) -> Bool { cells.all(cell => trimmed(cell).is_empty()) }
+
+// This is what `trim_cells` does.
+fn trimmed(cell: Str) -> Str { cell.trim_chars(ascii_set(" \t")) }
 
 // Two stray quotes in one column, such as ditto marks, make one cell of all that's between them. It
 // shows by beginning with the rest of one row, and ending with the start of another.

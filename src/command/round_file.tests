@@ -27,6 +27,19 @@ test "two columns that are ignored may have one name" {
   expect format(parse_any_day(text)) == "{header}{row}\n"
 }
 
+test "a column that's needed can't be there twice" {
+  (name, padding) = (each(header.trim().split(',').list()), each("", " "))
+  text = "{header.trim()},{padding}{name}\nT1,2025-02-01,A,3,7,good,\n"
+  expect parse_any_day(text) fails BadRound {
+    problem: "two columns have the same name, {name}, on line 1",
+  }
+}
+
+test "a note may be as long as the file" {
+  text = "{header.trim()},note\nT1,2025-02-01,A,3,7,good,{"x".repeat(2 << 20)}\n"
+  expect parse_any_day(text).size == 1
+}
+
 test "a faulty row is refused, with its line" {
   expect problem("") == "it has no entries"
   expect problem("T1,2025-02-01,A,3,7,good\nT1,2025-02-02,A,3,7,good\n")
@@ -40,6 +53,10 @@ test "a faulty row is refused, with its line" {
   expect problem("T1,2025-02-01,A,3,7,broken\n").starts_with("condition: must be one of")
   expect problem(",2025-02-01,A,3,7,good\n").starts_with("trap: must be one line of text")
   expect problem("T1,2025-02-01,A,3\n").starts_with("a row has a different number of cells")
+  expect problem("\nT1,2025-02-01,A,3,7,good,pipe 2\"\n")
+    == "a row has a different number of cells than the header, on line 3"
+  expect problem("leaks,,\n") == "a row has a different number of cells than the header, on line 2"
+  expect problem(",,\nT1,2025-02-01,A,3,7,good\n\"T2\n\n") == "a quote isn't closed, on line 4"
 }
 
 test "ditto marks in a column of notes don't swallow a row" {
