@@ -80,9 +80,9 @@ src/rules has the billing rules, which use no files and import no other layer: s
 timeline.stet, steam.stet and billing.stet. src/storage keeps the log, and src/command drives them both.
 
 ## What's proved
-These are about the ledger that a command has read, and the values that the rules work out from it.
-They stop short of the command line, the printed CSV and the disk. A sum that overflowed would stop
-the command, and isn't ruled out. They take each tag to be a different trap.
+These are about the ledger or the round that a command has read, and the values that the rules work
+out from it. They stop short of the command line, the printed CSV and the disk. A sum that overflowed
+would stop the command, and isn't ruled out. They take each tag to be a different trap.
 
 - An onset is midway between two surveys, on the earlier day if the gap is odd, and never before the
   first or after the second. After a good survey, a trap is failed from the next survey's onset and
@@ -104,6 +104,10 @@ the command, and isn't ruled out. They take each tag to be a different trap.
   nothing is altered. No change alters or removes an issued bill.
 - Two ledgers that hold the same rounds and prices lose steam on the same days and owe the same,
   whatever corrections led there. That their reports have the same rows is only tested.
+- A file that's read as a round has no survey later than the day after today. Which day is taken for
+  today, and that a sound file is accepted, are only tested.
+- The new traps that are found for a load are just those in its file that no round has. Their order,
+  and when they're printed, are only tested.
 - A change is at most one record of the log, which reads back as the change that the ledger accepted.
   Storage calls it made only once the log has confirmed it and changes.count has been saved. The
   number that's saved there is only tested.
@@ -126,5 +130,6 @@ the command, and isn't ruled out. They take each tag to be a different trap.
   is a copy that lacks files that it needs. Its files are then left as they were.
 - That hidden characters or other capitals don't make one trap or area into two, and that stray
   quotes in a file don't lose a row.
+- That empty rows and ignored columns don't change what's loaded, and that no other row is skipped.
 - That commands which run at once act as if they took turns.
 - Reading and writing CSV, the totals that are printed, the command line and the exit codes.
