@@ -1,11 +1,7 @@
 # Notes
 
 ## Open questions about the spec
-Each has the answer that the program takes today.
-
-1. **Are Maße and Masse, or Kır and Kir, one name?** They differ in more than case, but each pair is
-   the same in capitals. So the second of a pair is refused: ß counts as ss, and i, ı, I and İ as one
-   letter. Other accents always count, so a Greek name that drops them in capitals is another name.
+None.
 
 ## Rules that must always hold
 1. A failure's onset is a whole number of days after the last good survey, midway to the failed one,
@@ -21,15 +17,22 @@ Each has the answer that the program takes today.
 8. A ledger that can't be read can't be changed, and its files are left as they were found.
 9. A file is loaded whole or changes nothing, and no row that holds anything is skipped.
 10. A ledger that an earlier version wrote still opens, and gives the same reports and bills.
+11. No day on which a trap's steam was off adds to a total, however shutdowns overlap, and every
+    other day loses just what it would with no shutdowns.
+12. After each bill, the bills add up to the report to its date, in whatever order rounds,
+    corrections and shutdowns were entered.
+13. After a crash, a change to the shutdowns is wholly made or absent, and one that was reported is
+    there.
 
 ## Other rules
-The owner has settled these five.
+The owner has settled these seven.
 1. **A report isn't a bill.** `report` only answers a question and records nothing, so two reports
    that overlap both show the days that they share. `bill` is what charges. It's recorded, covers
    every day up to its date, and charges only what earlier bills haven't. It has no first day, since
    a new round finds onsets in periods that have been billed already.
 2. **A loss ends on the day of the next survey that finds the trap good,** which isn't billed. So a
-   repair is loaded as a good survey on its day. Until then the loss goes on.
+   repair is loaded as a good survey on its day. Until then the loss goes on, on each day that
+   the trap's steam is on.
 3. **A failed trap that has never been surveyed good** has its onset on the day of the failed survey.
 4. **A failure that changes, as from leaking to failed open, is still one failure with one onset.**
    The change is put midway between the two failed surveys, rounded as an onset is. The same goes for
@@ -39,6 +42,12 @@ The owner has settled these five.
    bar + 1.013), for 24 hours a day. A trap that failed open loses all of that, a leaking one a
    quarter, and one that failed closed nothing. The formula assumes choked flow, so it's high below
    about 0.7 bar gauge. At 0 bar gauge the line is off, and nothing is lost.
+6. **Maße and Masse are one name, and so are Kır and Kir,** since each pair is the same in capitals.
+   So the second of a pair is refused: ß counts as ss, and i, ı, I and İ as one letter. Other accents
+   always count, so a Greek name that drops them in capitals is another name.
+7. **A trap's steam is off on a day if the plant, the trap, or the area to which that day's loss
+   would be billed is shut down.** That day loses nothing, isn't a trap-day and needs no price. A
+   shutdown never moves an onset or ends a failure, and surveys made during one count as usual.
 
 The rest are smaller.
 - A day's steam is rounded to the gram and its cost to the cent, halves up, once for each trap-day.
@@ -48,13 +57,24 @@ The rest are smaller.
 - Names of traps, areas and rounds are one line of text, and a command needs their exact spelling.
 - A name that's new to the ledger is refused if it differs from another of its kind, in the ledger or
   the same file, only in capital and small letters, spaces, invisible characters or how an accent was
-  typed. The message gives both. To change such a spelling, first remove the entries that have the
-  old one. A new name is also refused if it's blank, or has a control character or a mark that changes
-  the direction of text.
-- A name that a round already has can always be used, even if the ledger has another spelling of it.
-  Those are then two traps, areas or rounds.
+  typed. The message gives both. To change such a spelling, first remove the entries and the
+  shutdowns that have the old one. A new name is also refused if it's blank, or has a control
+  character or a mark that changes the direction of text.
+- The ledger holds the name of a trap or an area while a round or a shutdown has it. A shutdown stays
+  when its place's entries are removed, and applies if they come back.
+- A name that the ledger holds can always be used, even if it has another spelling of it too. Those
+  are then two traps, areas or rounds.
 - `load` lists new traps after its usual line, in the order of `show`, and none if nothing changed. A
-  trap whose entries were all removed is new again.
+  trap whose entries were all removed is new again, even if it has a shutdown.
+- `load` and `correct` end with `steam is off: TAG` for each entry in the file that's failed open or
+  leaking, above 0 bar, and dated on a day when the plant, that trap or that entry's area is shut
+  down. They're in the order of `show`, and there are none if nothing changed.
+- Each place has its own shutdowns. `steam-off` is refused for a name that the ledger doesn't hold,
+  and changes nothing if that same place has all the days already. `steam-on` takes days from that
+  place alone, and is refused if it has none of them.
+- `shutdowns` lists the plant's, the areas' and then the traps', each by name and then date. One
+  place's periods that overlap or touch are one row. A period that runs to 9999-12-31, the calendar's
+  last day, is the same as one with no end.
 - An orifice is over 0 and at most 100 mm, to three places. A pressure is from 0 to 350 bar gauge,
   and a price from 0 to a billion, each to two places.
 - A file is UTF-8 with commas. Its columns may be in any order, other columns are ignored, and cells
@@ -64,13 +84,13 @@ The rest are smaller.
   counts in the line numbers of messages. A row with anything else, in any column, is an entry.
 - `load` and `correct` refuse a file that has a survey dated later than tomorrow in UTC, and give its
   line and date. They do so even if the ledger has that very entry, which still counts, and can be
-  corrected or struck. Prices and reports may have future dates.
+  corrected or struck. Prices, shutdowns and reports may have future dates.
 - A quoted cell may have several lines. The file is refused if the first and last of them have enough
   commas to be parts of two rows, as between two ditto marks.
 - Loading a round again changes nothing if its entries are the same, and is refused if they differ.
 - Striking a round's last entry removes the round. Removing what isn't there is refused.
 - A report or a bill is refused if it covers a day of loss from before the first price.
-- A report is refused if no round has its `--trap` or its `--area`.
+- A report is refused if no round has its `--trap` or its `--area`, even if a shutdown has.
 - A bill's date can't be after today in UTC, or before the last bill's. A bill with no charges isn't
   issued.
 - A command that changes the ledger waits up to a minute for another that's doing so.
