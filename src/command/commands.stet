@@ -11,6 +11,7 @@ import rules/ledger { Change, Ledger, Outcome, Refusal, Round }
 import rules/losses
 import rules/prices { NoPrice }
 import rules/report { Grouping, Query }
+import rules/shutdowns { Place }
 import rules/survey { Name }
 import storage/store
 import ./arguments { Command, Report, span }
@@ -181,5 +182,14 @@ fn explain(refusal: Refusal) -> Text {
     :no_round(round) => "there's no round {round}"
     :no_entry(round, trap) => "round {round} has no trap {trap}"
     :no_price(day) => "no price was set for {tables.date(day)}"
+    :no_shutdown(place) => "{name_of(place)} has no shutdown on any of those days"
+  }
+}
+
+fn name_of(place: Place) -> Text {
+  match place {
+    :plant => "the plant"
+    :area(area) => "area {area}"
+    :trap(trap) => "trap {trap}"
   }
 }

@@ -4,8 +4,9 @@ pub module
 
 import bytes { Bytes }
 import ./bill { Bill }
-import ./days { Day }
+import ./days { Day, Span }
 import ./prices { Prices }
+import ./shutdowns { Place, Shutdowns }
 import ./steam { Price }
 import ./survey { Name, Survey }
 
@@ -21,6 +22,8 @@ pub type Change =
   | set_price(day: Day, price: Price)
   | remove_price(day: Day)
   | issue(Bill)
+  | steam_off(place: Place, days: Span)
+  | steam_on(place: Place, days: Span)
 
 pub Change is Bytes { is_saved = true }
 
@@ -32,10 +35,12 @@ pub type Refusal =
   | no_round(round: Name)
   | no_entry(round: Name, trap: Name)
   | no_price(day: Day)
+  | no_shutdown(place: Place)
 
 pub type Ledger {
   pub readonly rounds: Map<Name, Round> = Map(),
   pub readonly prices: Prices = Prices.new(),
+  pub readonly shutdowns: Shutdowns = Shutdowns.new(),
   pub readonly bills: List<Bill> = [],
 }
 
@@ -52,7 +57,8 @@ pub fn Ledger.apply(edit self, take change: Change) -> Outcome fails Refusal {
   // It's refused only if it names what isn't there, or would load over a round that differs.
   claim fails == (old self).refuses(old change)
 
-  // Otherwise it does what it says to the entries, the rounds and the prices, and nothing more.
+  // Otherwise it does what it says to the entries, the rounds, the prices and the shutdowns, and
+  // nothing more.
   claim if succeeds {
     every round: Name {
       every trap: Name {
@@ -73,6 +79,14 @@ pub fn Ledger.apply(edit self, take change: Change) -> Outcome fails Refusal {
     }
   }
 
+  claim if succeeds {
+    every place: Place {
+      every day: Int {
+        @shutdowns.is_shut(place, day) == (old self).is_shut_after(old change, place, day)
+      }
+    }
+  }
+
   // Only a bill with charges is issued, and it's kept as it was drawn up.
   claim if old change is :issue(bill) and not bill.charges.is_empty() {
     identical(@bills[..], (old @bills) + [bill])
@@ -88,6 +102,8 @@ pub fn Ledger.apply(edit self, take change: Change) -> Outcome fails Refusal {
     :set_price(day, price) => @set_price(day, price)
     :remove_price(day) => @remove_price(day)
     :issue(bill) => @issue(bill)
+    :steam_off(place, days) => @steam_off(place, days)
+    :steam_on(place, days) => @steam_on(place, days)
   }
 }
 
@@ -154,6 +170,15 @@ fn Ledger.issue(edit self, take bill: Bill) -> Outcome {
   :changed
 }
 
+fn Ledger.steam_off(edit self, place: Place, days: Span) -> Outcome {
+  if @shutdowns.add(place, days) { :changed } else { :already_so }
+}
+
+fn Ledger.steam_on(edit self, place: Place, days: Span) -> Outcome {
+  if not @shutdowns.remove(place, days) { fail Refusal.no_shutdown(place) }
+  :changed
+}
+
 // What a round says of a trap, if it's loaded and lists that trap.
 pub spec fn Ledger.entry(self, round: Name, trap: Name) -> Survey? {
   entries = @rounds.get(round) else return none
@@ -166,7 +191,10 @@ spec fn Ledger.refuses(self, change: Change) -> Bool {
     :correct(round, _) | :withdraw(round) => not @rounds.has(round)
     :strike(round, trap) => @entry(round, trap) is none
     :remove_price(day) => @prices.set_for(day) is none
-    :set_price(_, _) | :issue(_) => false
+    :steam_on(place, days) => every day in days.start..days.end {
+      not @shutdowns.is_shut(place, day)
+    }
+    :set_price(_, _) | :issue(_) | :steam_off(_, _) => false
   }
 }
 
@@ -194,5 +222,13 @@ spec fn Ledger.price_after(self, change: Change, day: Day) -> Price? {
     :set_price(named, price) if named == day => price
     :remove_price(named) if named == day => none
     else => @prices.set_for(day)
+  }
+}
+
+spec fn Ledger.is_shut_after(self, change: Change, place: Place, day: Int) -> Bool {
+  match change {
+    :steam_off(named, days) if named == place and days.has(day) => true
+    :steam_on(named, days) if named == place and days.has(day) => false
+    else => @shutdowns.is_shut(place, day)
   }
 }

@@ -1,4 +1,4 @@
-import ./samples { day, entries, seen, two_failures }
+import ./samples { day, entries, period, seen, two_failures }
 
 test "a round can be loaded again, but not with other entries" {
   var ledger = Ledger.new()
@@ -31,6 +31,30 @@ test "setting a price again changes it only if it differs" {
   var ledger = two_failures()
   expect ledger.apply(:set_price(day("2025-03-01"), 40)) == :already_so
   expect ledger.apply(:set_price(day("2025-03-01"), 41)) == :changed
+}
+
+test "a shutdown changes nothing just if that same place has all its days" {
+  var ledger = two_failures()
+  (summer, july) = (period("2025-05-01", "2025-09-30"), period("2025-07-01", "2025-07-31"))
+  expect ledger.apply(:steam_off(:plant, summer)) == :changed
+  expect ledger.apply(:steam_off(:plant, each(summer, july))) == :already_so
+  expect ledger.apply(:steam_off(:area("North"), july)) == :changed
+  expect ledger.apply(:steam_off(:plant, period("2025-05-01", "2025-10-01"))) == :changed
+}
+
+test "putting the steam on takes days from one place alone, which has to have some" {
+  var ledger = two_failures()
+  (summer, year) = (period("2025-05-01", "2025-09-30"), period("2025-01-01", "2025-12-31"))
+  _ = ledger.apply(:steam_off(:area("T1"), summer))
+  _ = ledger.apply(:steam_off(:trap("T1"), summer))
+  expect ledger.apply(:steam_on(:plant, summer)) fails :no_shutdown(:plant)
+  expect ledger.apply(
+    :steam_on(:trap("T1"), period("2025-10-01", "2025-10-31"))
+  ) fails :no_shutdown(:trap("T1"))
+
+  expect ledger.apply(:steam_on(:trap("T1"), year)) == :changed
+  expect ledger.shutdowns.by_place.keys() == [:area("T1")]
+  expect ledger.shutdowns.by_place[:area("T1")].runs == [summer]
 }
 
 test "a saved change reads back the same" (change: Change) {

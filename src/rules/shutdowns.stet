@@ -1,0 +1,55 @@
+// The days on which the plant, an area or a trap is shut down.
+pub module
+
+import ./day_set { DaySet }
+import ./days { Span }
+import ./survey { Name }
+
+pub type Place = plant | area(Name) | trap(Name)
+
+// Each place has its own days, so putting one back on leaves any other that covers it as it was.
+pub type Shutdowns { pub readonly by_place: Map<Place, DaySet> = Map() }
+  // A place is forgotten along with its last day.
+  claim every _, off in @by_place { not off.is_empty() }
+
+pub fn Shutdowns.new() -> Shutdowns { Shutdowns {} }
+
+// Adds days to a place's shutdowns, and returns whether any of them was new.
+pub fn Shutdowns.add(edit self, place: Place, days: Span) -> Bool {
+  claim result == any day in days.start..days.end { not (old self).is_shut(place, day) }
+  claim result or identical(self, old self)
+  claim every other: Place {
+    every day: Int {
+      @is_shut(other, day) == ((old self).is_shut(other, day) or (other == place and days.has(day)))
+    }
+  }
+
+  if days.size() == 0 { return false }
+  edit off = @by_place.get_or_insert(place, DaySet.new())
+  if off.has_all(days) { return false }
+  off.add(days)
+  true
+}
+
+// Takes days out of a place's shutdowns, and returns whether it had any of them.
+pub fn Shutdowns.remove(edit self, place: Place, days: Span) -> Bool {
+  claim result == any day in days.start..days.end { (old self).is_shut(place, day) }
+  claim result or identical(self, old self)
+  claim every other: Place {
+    every day: Int {
+      @is_shut(other, day)
+        == ((old self).is_shut(other, day) and not (other == place and days.has(day)))
+    }
+  }
+
+  edit off = @by_place.get(place) else return false
+  if not off.has_any(days) { return false }
+  off.remove(days)
+  if off.is_empty() { _ = @by_place.swap_remove(place) }
+  true
+}
+
+// Whether this very place is shut down on a day.
+pub spec fn Shutdowns.is_shut(self, place: Place, day: Int) -> Bool {
+  @by_place.get(place) is some(off) and off.includes(day)
+}
