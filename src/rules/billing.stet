@@ -8,6 +8,7 @@ import ./days { Day, Span, calendar_start }
 import ./ledger { Ledger }
 import ./losses { Loss, covering, is_true_loss, losing }
 import ./prices { NoPrice, price_on }
+import ./shutdowns { Place }
 import ./steam { daily_grams }
 import ./survey { Name }
 import ./totals { Measure, Totals, day_worth, worth }
@@ -105,7 +106,8 @@ pub spec fn is_priced(ledger: Ledger, last_day: Day) -> Bool {
   }
 }
 
-// Two ledgers that hold the same entries and prices owe the same, however each came to hold them.
+// Two ledgers that hold the same entries, prices and shutdowns owe the same, however each came to
+// hold them.
 pub proof fn corrected_owes_as_fresh(
   corrected: Ledger,
   fresh: Ledger,
@@ -119,6 +121,11 @@ pub proof fn corrected_owes_as_fresh(
   }
 
   require every day: Day { corrected.prices.set_for(day) == fresh.prices.set_for(day) }
+  require every place: Place {
+    every day: Day {
+      corrected.shutdowns.is_shut(place, day) == fresh.shutdowns.is_shut(place, day)
+    }
+  }
 
   claim owed(corrected, account, last_day, measure) == owed(fresh, account, last_day, measure)
 

@@ -1,4 +1,4 @@
-import ./samples { day, entries, seen, two_failures }
+import ./samples { day, entries, period, seen, two_failures }
 
 // Issues a bill, and returns its lines.
 fn issue(edit ledger: Ledger, date: Str) -> List<Text> {
@@ -40,6 +40,24 @@ test "a corrected price is billed as the difference" {
   _ = issue(edit ledger, "2025-01-25")
   _ = ledger.apply(:set_price(day("2025-01-25"), 40))
   expect issue(edit ledger, "2025-01-25") == ["T1 North: 0 days, 427", "T2 South: 0 days, 107"]
+}
+
+test "a bill credits billed days that are now off, and charges those that are on again" {
+  var ledger = two_failures()
+  _ = issue(edit ledger, "2025-01-25")
+  _ = ledger.apply(:steam_off(:trap("T1"), period("2025-01-20", "2025-12-31")))
+  expect issue(edit ledger, "2025-01-25") == ["T1 North: -6 days, -7698"]
+  _ = ledger.apply(:steam_on(:trap("T1"), period("2025-01-24", "2025-12-31")))
+  expect issue(edit ledger, "2025-01-25") == ["T1 North: 2 days, 2566"]
+}
+
+test "a day on which the steam is off needs no price" {
+  var ledger = two_failures()
+  _ = ledger.apply(:remove_price(day("2025-01-01")))
+  _ = ledger.apply(:steam_off(:plant, period("2025-01-16", "2025-02-27")))
+  expect issue(edit ledger, "2025-03-01") fails NoPrice { day: day("2025-02-28") }
+  _ = ledger.apply(:steam_off(:plant, period("2025-02-28", "2025-02-28")))
+  expect issue(edit ledger, "2025-03-01") == ["T1 North: 1 days, 1710", "T2 South: 1 days, 428"]
 }
 
 test "a bill can't be dated in the future, or before the last one" {

@@ -3,6 +3,7 @@ pub module
 
 import ./days { Span }
 import ./ledger { Ledger }
+import ./shutdowns { Place }
 import ./steam { DailyGrams, daily_grams }
 import ./survey { Name, Survey }
 import ./timeline
@@ -21,6 +22,15 @@ pub fn losses(ledger: Ledger, period: Span) -> List<Loss> {
   }
 
   claim every loss in result { is_true_loss(ledger, period, loss) }
+
+  // Nobody pays for a day on which no steam could reach the trap.
+  claim every loss in result {
+    every day in loss.days.start..loss.days.end {
+      not ledger.shutdowns.is_shut(:plant, day)
+        and not ledger.shutdowns.is_shut(:area(loss.survey.area), day)
+        and not ledger.shutdowns.is_shut(:trap(loss.trap), day)
+    }
+  }
 
   var found = List<Loss>()
   by_trap = surveys_by_trap(ledger)
@@ -48,7 +58,10 @@ pub fn losses(ledger: Ledger, period: Span) -> List<Loss> {
 
       grams = daily_grams(finding.survey)
       if grams > 0 and finding.days.size() > 0 {
-        found.push(Loss { trap, survey: finding.survey, days: finding.days, grams })
+        on = ledger.shutdowns.days_on(trap, finding.survey.area, finding.days)
+        for days in on.runs {
+          found.push(Loss { trap, survey: finding.survey, days, grams })
+        }
       }
     }
   }
@@ -89,9 +102,11 @@ fn surveys_by_trap(ledger: Ledger) -> Map<Name, List<Survey>> {
   by_trap
 }
 
-// The survey that stands for a trap on a day, if by that survey it's losing steam.
+// The survey that stands for a trap on a day, if by that survey it's losing steam and the steam is
+// on.
 pub spec fn losing(ledger: Ledger, trap: Name, day: Int) -> Survey? {
   survey = timeline.standing(timeline.in_order(surveys_of(ledger, trap)), day) else return none
+  if ledger.shutdowns.is_off(trap, survey.area, day) { return none }
   if daily_grams(survey) > 0 { survey } else { none }
 }
 
@@ -118,11 +133,16 @@ spec fn listed(by_trap: Map<Name, List<Survey>>, trap: Name) -> [Survey] {
   if by_trap.has(trap) { by_trap[trap] } else { [] }
 }
 
-// The losses depend on what the rounds now say, and not on the changes that led there.
+// The losses depend on what the rounds and the shutdowns now say, and not on the changes that led
+// there.
 pub proof fn same_rounds_same_losses(corrected: Ledger, fresh: Ledger, trap: Name, day: Int) {
   require every round: Name {
     corrected.rounds.has(round) == fresh.rounds.has(round)
       and corrected.entry(round, trap) == fresh.entry(round, trap)
+  }
+
+  require every place: Place {
+    corrected.shutdowns.is_shut(place, day) == fresh.shutdowns.is_shut(place, day)
   }
 
   claim losing(corrected, trap, day) == losing(fresh, trap, day)

@@ -1,10 +1,11 @@
 // Compares the rules with a slow model that works out one trap-day at a time, after any series of
-// loads, corrections, removals, prices and bills.
+// loads, corrections, removals, prices, shutdowns and bills.
 import ./billing
 import ./days { Span }
 import ./ledger { Change, Ledger, Round }
 import ./prices { NoPrice }
 import ./report { Grouping, Query }
+import ./shutdowns { Place }
 import ./survey { Condition, Survey }
 import ./totals { Totals }
 
@@ -58,6 +59,24 @@ data Entry {
 // A file's rows. If it has a trap twice, only the last is used.
 type Rows = List<Entry> where 1 <= it.size <= 4
 
+type ModelPlace = plant | area(Label) | trap(Label)
+
+// Its days run between the two, in either order, or from the first on if there's no other.
+data Shutdown { place: ModelPlace, one: ModelDay, other: ModelDay? }
+
+fn Shutdown.days(self) -> Span {
+  other = @other?.number else last_day
+  Span.through(min(@one.number, other), max(@one.number, other))
+}
+
+fn place_of(place: ModelPlace) -> Place {
+  match place {
+    :plant => :plant
+    :area(area) => :area(area.name)
+    :trap(trap) => :trap(trap.name)
+  }
+}
+
 type Step =
   | put(round: Label, Rows)  // This loads the round, or corrects it if it's there.
   | load(round: Label, Rows)
@@ -66,9 +85,11 @@ type Step =
   | withdraw(round: Label)
   | price(ModelDay, Small)
   | remove_price(ModelDay)
+  | steam_off(Shutdown)
+  | steam_on(Shutdown)
   | bill(ModelDay)
 
-type Steps = List<Step> where it.size <= 40
+type Steps = List<Step> where it.size <= 50
 
 // With an opening price, every day has one until it's removed.
 data History { opening_price: Small?, steps: Steps }
@@ -76,7 +97,22 @@ data History { opening_price: Small?, steps: Steps }
 // Each group's totals, by its labels.
 type Groups = Map<List<Text>, Totals>
 
-type Model { entries: List<(Label, Entry)> = [], prices: Map<Int, Int> = Map() }
+type Model {
+  entries: List<(Label, Entry)> = [],
+  prices: Map<Int, Int> = Map(),
+  shut_days: Set<(ModelPlace, Int)> = Set(),
+}
+
+// Shuts a place down or opens it on each day, and returns whether that changed any.
+fn Model.set_shut(edit self, shutdown: Shutdown, is_shut: Bool) -> Bool {
+  count = @shut_days.size
+  for day in shutdown.days().start..shutdown.days().end {
+    key = (shutdown.place, day)
+    if is_shut { @shut_days.add(key) } else { _ = @shut_days.swap_remove(key) }
+  }
+
+  @shut_days.size != count
+}
 
 fn Model.strike(edit self, round: Label, trap: Label) {
   @entries.retain(((its_round, entry)) => its_round != round or entry.trap != trap)
@@ -133,6 +169,9 @@ fn Model.report(self, query: Query) -> Groups? {
       entry = entry_on(history, day) else continue
       if query.area is some(only) and only != entry.area.name { continue }
       if entry.pressure is :off { continue }
+
+      places: [ModelPlace; 3] = [:plant, :area(entry.area), :trap(trap)]
+      if places.any(place => @shut_days.has((place, day))) { continue }
 
       share = match entry.condition {
         :failed_open => 1.0
@@ -243,6 +282,14 @@ fn play(history: History) -> (Ledger, Model) {
         was_set = model.prices.swap_remove(day.number) is not none
         expect is_accepted(edit books, :remove_price(day.number)) == was_set
       }
+      :steam_off(shutdown) => {
+        outcome = books.apply(:steam_off(place_of(shutdown.place), shutdown.days()))
+        expect (outcome is :changed) == model.set_shut(shutdown, true)
+      }
+      :steam_on(shutdown) => {
+        change: Change = :steam_on(place_of(shutdown.place), shutdown.days())
+        expect is_accepted(edit books, change) == model.set_shut(shutdown, false)
+      }
       :bill(day) => {
         to = max(billed_to, day.number)
         owed = model.report(Query { period: Span.through(first_day, to), by: [:trap, :area] })
@@ -292,12 +339,21 @@ test "corrected rounds give the totals that they give when loaded fresh" (histor
     _ = fresh.apply(:set_price(day, survey.Hundredths(price)))
   }
 
+  for (place, day) in model.shut_days {
+    _ = fresh.apply(:steam_off(place_of(place), Span.through(day, day)))
+  }
+
   for _, round in reverse Label.all {
     entries = round_of(model.rows(round).reversed())
     if not entries.is_empty() { _ = fresh.apply(:load(round.name, entries)) }
   }
 
   expect books.rounds == fresh.rounds
+  expect books.shutdowns.by_place.size == fresh.shutdowns.by_place.size
+  for place, off in fresh.shutdowns.by_place {
+    expect books.shutdowns.by_place[place].runs == off.runs
+  }
+
   query = Query { period: all_days, by: [:trap, :area, :month] }
   expect report_of(books, query) == report_of(fresh, query)
 }

@@ -49,6 +49,24 @@ pub fn Shutdowns.remove(edit self, place: Place, days: Span) -> Bool {
   true
 }
 
+// Those of `days` on which a trap in this area has steam.
+pub fn Shutdowns.days_on(self, trap: Name, area: Name, days: Span) -> DaySet {
+  claim every day: Int {
+    result.includes(day) == (days.has(day) and not @is_off(trap, area, day))
+  }
+
+  var on = DaySet.of(days)
+  if @by_place.get(:plant) is some(off) { on.subtract(off) }
+  if @by_place.get(:area(area)) is some(off) { on.subtract(off) }
+  if @by_place.get(:trap(trap)) is some(off) { on.subtract(off) }
+  on
+}
+
+// Whether the steam is off on a day, for a trap that's in this area then.
+pub spec fn Shutdowns.is_off(self, trap: Name, area: Name, day: Int) -> Bool {
+  @is_shut(:plant, day) or @is_shut(:area(area), day) or @is_shut(:trap(trap), day)
+}
+
 // Whether this very place is shut down on a day.
 pub spec fn Shutdowns.is_shut(self, place: Place, day: Int) -> Bool {
   @by_place.get(place) is some(off) and off.includes(day)
