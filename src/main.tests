@@ -256,6 +256,132 @@ test "bills add up to the report, and a correction doesn't alter one that's issu
   })
 }
 
+const shutdowns_header = "place,name,first_day,last_day\n"
+
+test "a heating trap isn't billed for the summer" with scenarios {
+  with_ledger(["price 2024-01-01 30"], () => {
+    for (date, condition) in [
+      ("2024-11-15", "good"),
+      ("2025-11-15", "failed_open"),
+      ("2025-11-29", "good"),
+    ] {
+      write_file("a.csv", "{header}H1,{date},Heating,3,7,{condition}\n")
+      _ = output("load {date} a.csv")
+    }
+
+    _ = output("bill --to 2025-12-31")
+    expect output("steam-off --area Heating --from 2025-05-01 --to 2025-09-30")
+      == "recorded a shutdown of area Heating from 2025-05-01 to 2025-09-30\n"
+    expect output("report --to 2025-12-31").ends_with("total,59,25223.090,756.97\n")
+
+    _ = output("bill --to 2025-12-31")
+    expect output("bills") == """
+      bill,to,trap_days,steam_kg,cost
+      1,2025-12-31,197,84219.470,2527.51
+      "2","2025-12-31","-138","-58996.380","-1770.54"
+
+      """
+  })
+}
+
+test "shutdowns are listed by place, name and date, with those that meet as one" with scenarios {
+  with_ledger(["load first first.csv"], () => {
+    expect output("shutdowns") == shutdowns_header
+    expect output("steam-off --trap T2 --from 2019-06-01")
+      == "recorded a shutdown of trap T2 from 2019-06-01\n"
+    expect output("steam-off --plant --from 2090-08-01 --to 2090-08-01")
+      == "recorded a shutdown of the plant from 2090-08-01 to 2090-08-01\n"
+    for asked in [
+      "--trap T1 --from 2019-07-01 --to 2019-07-31",
+      "--area South --from 2019-03-01 --to 2019-03-31",
+      "--area South --from 2019-01-01 --to 2019-02-27",
+      "--area North --from 2019-05-01 --to 2019-05-31",
+      "--area North --from 2019-06-01 --to 2019-06-30",
+    ] {
+      _ = output("steam-off {asked}")
+    }
+
+    expect output("steam-off --area North --from 2019-04-20 --to 2019-05-10")
+      == "recorded a shutdown of area North from 2019-04-20 to 2019-05-10\n"
+    expect output("steam-off --area North --from 2019-05-31 --to 2019-06-01")
+      == "no change: the ledger has that already\n"
+    expect output("shutdowns") == """
+      {shutdowns_header}plant,,2090-08-01,2090-08-01
+      area,North,2019-04-20,2019-06-30
+      area,South,2019-01-01,2019-02-27
+      area,South,2019-03-01,2019-03-31
+      trap,T1,2019-07-01,2019-07-31
+      trap,T2,2019-06-01,
+
+      """
+  })
+}
+
+test "steam-on ends, shortens, splits and undoes a shutdown" with scenarios {
+  with_ledger(["load first first.csv", "steam-off --plant --from 2019-05-01"], () => {
+    expect output("steam-on --plant --from 2019-10-01")
+      == "removed the shutdown of the plant from 2019-10-01\n"
+    expect output("steam-on --plant --from 2019-01-01 --to 2019-05-01")
+      == "removed the shutdown of the plant from 2019-01-01 to 2019-05-01\n"
+    _ = output("steam-on --plant --from 2019-07-01 --to 2019-07-03")
+    expect output("shutdowns")
+      == "{shutdowns_header}plant,,2019-05-02,2019-06-30\nplant,,2019-07-04,2019-09-30\n"
+
+    _ = output("steam-on --plant --from 2019-01-01")
+    expect output("shutdowns") == shutdowns_header
+  })
+}
+
+test "a shutdown can reach both ends of the calendar" with scenarios {
+  with_ledger(two_failures, () => {
+    expect output("steam-off --plant --from 0000-01-01 --to 9999-12-31")
+      == "recorded a shutdown of the plant from 0000-01-01 to 9999-12-31\n"
+    expect output("shutdowns") == "{shutdowns_header}plant,,0000-01-01,\n"
+    expect output("report --to 9999-12-31").ends_with("total,0,0.000,0.00\n")
+
+    _ = output("steam-on --plant --from 9999-12-31 --to 9999-12-31")
+    expect output("shutdowns") == "{shutdowns_header}plant,,0000-01-01,9999-12-30\n"
+    expect output("report --to 9999-12-31").ends_with("total,2,534.387,21.38\n")
+  })
+}
+
+test "a change to the shutdowns is refused if it names what isn't there" with scenarios {
+  with_ledger([], () => {
+    expect refusal("steam-off --plant --from 2019-05-01") == "there's no ledger in that folder"
+    expect run_command("books load first first.csv").exit_code == 0
+    _ = output("steam-off --area North --from 2019-05-01 --to 2019-05-31")
+
+    expect refusal("steam-off --trap t1 --from 2019-05-01") == "the ledger has no trap t1"
+    expect refusal("steam-off --trap North --from 2019-05-01") == "the ledger has no trap North"
+    expect refusal("steam-off --area T1 --from 2019-05-01") == "the ledger has no area T1"
+    expect refusal("steam-on --trap T1 --from 2019-05-01")
+      == "trap T1 has no shutdown on any of those days"
+    expect refusal("steam-on --area North --from 2019-06-01")
+      == "area North has no shutdown on any of those days"
+    expect output("shutdowns") == "{shutdowns_header}area,North,2019-05-01,2019-05-31\n"
+  })
+}
+
+test "a shutdown needs just one place, and its dates in order" with scenarios {
+  with_ledger(["load first first.csv"], () => {
+    command = each("steam-off", "steam-on")
+    for options in [
+      "--from 2019-05-01",
+      "--plant --area North --from 2019-05-01",
+      "--plant --trap T1 --from 2019-05-01",
+      "--area North --trap T1 --from 2019-05-01",
+      "--plant --area North --trap T1 --from 2019-05-01",
+      "--trap T1 --trap T2 --from 2019-05-01",
+      "--area= --from 2019-05-01",
+      "--plant --to 2019-05-01",
+      "--plant --from 2019-05-02 --to 2019-05-01",
+    ] {
+      ran = run_command("books {command} {options}")
+      expect (ran.exit_code, ran.stdout) == (2, "")
+    }
+  })
+}
+
 fn set_clock(to: Str) {
   now = time.parse(to) else panic("it's a time")
   move_clock(now - Moment.from_ms(checkpoint().at))

@@ -3,8 +3,9 @@ pub module
 
 import cli
 import time { Date }
-import rules/days { Span, calendar_start }
+import rules/days { Span, calendar_end, calendar_start }
 import rules/report { Grouping }
+import rules/shutdowns { Place }
 import rules/steam { Price }
 import rules/survey { Name }
 
@@ -23,6 +24,9 @@ pub type Command =
   | price(date: Date, price: Price)       // set the price of a tonne of steam from a date on
   | remove_price(date: Date)              // remove the price that was set for a date
   | prices                                // list the prices
+  | steam_off(Shutdown)                   // record days on which a place's steam is off
+  | steam_on(Shutdown)                    // take days out of a place's shutdowns
+  | shutdowns                             // list the shutdowns
   | losses(Period)                        // list each run of days on which a trap lost steam
   | report(Report)                        // total the lost steam and its cost, billed or not
   | bill(BillOptions)                     // charge for all the loss that hasn't been billed yet
@@ -30,6 +34,31 @@ pub type Command =
   | show_bill(number: Int)                // print a bill's charges
 
 pub Command is cli.Cli
+
+pub data Shutdown {
+  plant: Bool,  // the whole plant
+  area: Name?,  // or one area
+  trap: Name?,  // or one trap
+  from: Date,   // the first day
+  to: Date?,    // the last day, if there is one
+}
+  where Int(plant) + Int(area is not none) + Int(trap is not none) == 1,
+    "give just one of --plant, --area and --trap",
+    to is not some(last) or from <= last, "--from is after --to"
+
+pub Shutdown is cli.Cli {
+  area as "--area NAME", trap as "--trap TAG", from as "--from DATE", to as "--to DATE"
+}
+
+pub fn Shutdown.place(self) -> Place {
+  if @area is some(area) { return :area(area) }
+  if @trap is some(trap) { return :trap(trap) }
+  :plant
+}
+
+pub fn Shutdown.days(self) -> Span {
+  Span.through(@from.day_number(), @to?.day_number() else calendar_end)
+}
 
 pub data Period {
   from: Date?,  // the first day, if not the beginning

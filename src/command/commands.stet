@@ -14,8 +14,8 @@ import rules/report { Grouping, Query }
 import rules/shutdowns { Place }
 import rules/survey { Name }
 import storage/store
-import ./arguments { Command, Report, span }
-import ./new_names { BadName, new_traps }
+import ./arguments { Command, Report, Shutdown, span }
+import ./new_names { BadName, is_held, is_surveyed, new_traps }
 import ./round_file
 import ./tables
 
@@ -59,6 +59,13 @@ fn carry_out(folder: Path, command: Command) -> Text {
     :remove_price(date) =>
       save(folder, :remove_price(date.day_number()), "removed the price from {date}")
     :prices => tables.prices(store.read(folder))
+    :steam_off(asked) => steam_off(folder, asked)
+    :steam_on(asked) => save(
+      folder,
+      :steam_on(asked.place(), asked.days()),
+      "removed the shutdown of {as_given(asked)}",
+    )
+    :shutdowns => tables.shutdown_list(store.read(folder))
     :losses(period) =>
       tables.loss_list(losses.losses(store.read(folder), span(period.from, period.to)))
     :report(asked) => total_losses(store.read(folder), asked)
@@ -94,6 +101,17 @@ fn correct(folder: Path, round: Name, entries: Round) -> Text {
   })
 
   confirm(outcome, "corrected {round}: {describe(entries)}, of which {added} new")
+}
+
+fn steam_off(folder: Path, asked: Shutdown) -> Text {
+  place = asked.place()
+  outcome = store.change(folder, ledger => {
+    // A mistyped name would otherwise be recorded, and shut nothing down.
+    if not is_held(ledger, place) { fail Failure.refused("the ledger has no {name_of(place)}") }
+    :steam_off(place, asked.days())
+  })
+
+  confirm(outcome, "recorded a shutdown of {as_given(asked)}")
 }
 
 // Makes a change, and returns the line that confirms it.
@@ -149,12 +167,11 @@ fn show(ledger: Ledger, round: Name) -> Text {
 
 fn total_losses(ledger: Ledger, asked: Report) -> Text {
   // A mistyped name would otherwise look like a trap or an area that lost nothing.
-  if asked.trap is some(trap) and not ledger.rounds.any((_, entries) => entries.has(trap)) {
+  if asked.trap is some(trap) and not is_surveyed(ledger, :trap(trap)) {
     fail Failure.refused("no round has trap {trap}")
   }
 
-  if asked.area is some(area)
-      and not ledger.rounds.any((_, entries) => entries.any((_, entry) => entry.area == area)) {
+  if asked.area is some(area) and not is_surveyed(ledger, :area(area)) {
     fail Failure.refused("no round has area {area}")
   }
 
@@ -184,6 +201,11 @@ fn explain(refusal: Refusal) -> Text {
     :no_price(day) => "no price was set for {tables.date(day)}"
     :no_shutdown(place) => "{name_of(place)} has no shutdown on any of those days"
   }
+}
+
+fn as_given(asked: Shutdown) -> Text {
+  ending = if asked.to is some(last) { " to {last}" } else { "" }
+  "{name_of(asked.place())} from {asked.from}{ending}"
 }
 
 fn name_of(place: Place) -> Text {

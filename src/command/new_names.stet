@@ -4,6 +4,7 @@
 // Only names that are new to the ledger are checked, so whatever it holds can still be used.
 import unicode
 import rules/ledger { Ledger, Round }
+import rules/shutdowns { Place }
 import rules/survey { Name }
 
 // The text says which name, and why.
@@ -17,6 +18,20 @@ pub fn new_traps(ledger: Ledger, entries: Round) -> List<Name> {
   }
 
   entries.keys().filter(trap => not ledger.rounds.any((_, loaded) => loaded.has(trap))).sorted()
+}
+
+// Whether a round or a shutdown has this place's name.
+pub fn is_held(ledger: Ledger, place: Place) -> Bool {
+  ledger.shutdowns.by_place.has(place) or is_surveyed(ledger, place)
+}
+
+// Whether a round has this place's name. The plant needs none.
+pub fn is_surveyed(ledger: Ledger, place: Place) -> Bool {
+  match place {
+    :plant => true
+    :area(area) => ledger.rounds.any((_, entries) => entries.any((_, entry) => entry.area == area))
+    :trap(trap) => ledger.rounds.any((_, entries) => entries.has(trap))
+  }
 }
 
 // Checks the names that these entries would bring into the ledger.

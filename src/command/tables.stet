@@ -2,10 +2,11 @@
 import csv
 import time
 import rules/bill { Bill }
-import rules/days { Day }
+import rules/days { Day, calendar_end }
 import rules/ledger { Ledger, Round }
 import rules/losses { Loss }
 import rules/report { Grouping, Row }
+import rules/shutdowns { Place }
 import rules/totals { Totals }
 
 pub fn rounds(ledger: Ledger) -> Text {
@@ -23,6 +24,28 @@ pub fn prices(ledger: Ledger) -> Text {
   var out = begin(["from", "price_per_tonne"])
   for change in ledger.prices.changes { out.write_row([date(change.day), "{change.price}"]) }
   out.take_text()
+}
+
+pub fn shutdown_list(ledger: Ledger) -> Text {
+  var out = begin(["place", "name", "first_day", "last_day"])
+  for place in ledger.shutdowns.by_place.keys().sorted_by(place => listed_as(place)) {
+    (_, kind, name) = listed_as(place)
+    for days in ledger.shutdowns.by_place[place].runs {
+      last_day = if days.has(calendar_end) { "" } else { date(days.end - 1) }
+      out.write_row([kind, name, date(days.start), last_day])
+    }
+  }
+
+  out.take_text()
+}
+
+// A place's rank in the list, its kind and its name.
+fn listed_as(place: Place) -> (Int, Text, Text) {
+  match place {
+    :plant => (0, "plant", "")
+    :area(area) => (1, "area", area)
+    :trap(trap) => (2, "trap", trap)
+  }
 }
 
 pub fn loss_list(found: [Loss]) -> Text {

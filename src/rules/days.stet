@@ -12,6 +12,7 @@ pub type Edge = Int where -719_528 <= it <= 2_932_897
 pub data Span { start: Edge, end: Edge } where start <= end
 
 pub const calendar_start: Day = -719_528  // 0000-01-01
+pub const calendar_end: Day = 2_932_896   // 9999-12-31
 
 pub fn Span.through(first: Day, last: Day) -> Span {
   require first <= last
@@ -32,5 +33,6 @@ pub fn Span.overlap(self, other: Span) -> Span {
 }
 
 expect calendar_start == time.Date { year: 0, month: 1, day: 1 }.day_number()
+expect calendar_end == time.Date { year: 9999, month: 12, day: 31 }.day_number()
 expect Span.through(3, 9).overlap(Span.through(9, 20)) == Span.through(9, 9)
 expect Span.through(3, 9).overlap(Span.through(10, 20)).size() == 0
