@@ -382,6 +382,31 @@ test "a shutdown needs just one place, and its dates in order" with scenarios {
   })
 }
 
+test "a shutdown outlasts its place's entries, and holds the name meanwhile" with scenarios {
+  (kind, name, look_alike) = each(("trap", "T1", "t1"), ("area", "North", "NORTH"))
+  with_ledger(["load first first.csv", "price 2019-01-01 30"], () => {
+    _ = output("steam-off --{kind} {name} --from 2019-03-01")
+    _ = output("withdraw first")
+    _ = output("steam-off --{kind} {name} --from 2019-02-03")
+    expect output("shutdowns") == "{shutdowns_header}{kind},{name},2019-02-03,\n"
+    expect refusal("report --to 2019-12-31 --{kind} {name}") == "no round has {kind} {name}"
+
+    write_file("other.csv", second_round.replace(name, look_alike))
+    expect refusal("load second other.csv")
+      == "{kind} \"{look_alike}\" looks like \"{name}\", but has other capitals"
+
+    _ = output("load second second.csv")
+    expect output("report --to 2019-12-31 --trap T1").ends_with("total,2,855.020,25.66\n")
+
+    // The name is free once it has neither entries nor days.
+    _ = output("withdraw second")
+    _ = output("steam-on --{kind} {name} --from 2019-01-01")
+    expect refusal("steam-off --{kind} {name} --from 2019-03-01")
+      == "the ledger has no {kind} {name}"
+    _ = output("load second other.csv")
+  })
+}
+
 fn set_clock(to: Str) {
   now = time.parse(to) else panic("it's a time")
   move_clock(now - Moment.from_ms(checkpoint().at))

@@ -44,6 +44,15 @@ pub fn check(ledger: Ledger, round: Name, entries: Round) fails BadName {
     }
   }
 
+  // A shutdown outlasts its place's entries, and wouldn't apply to them under another spelling.
+  for place, _ in ledger.shutdowns.by_place {
+    match place {
+      :plant => {}
+      :area(area) => areas.add(area)
+      :trap(trap) => traps.add(trap)
+    }
+  }
+
   check_kind("round", Set.of(ledger.rounds.keys()), [round])
   check_kind("trap", traps, entries.keys())
   check_kind("area", areas, entries.map((_, entry) => entry.area))
