@@ -407,6 +407,118 @@ test "a shutdown outlasts its place's entries, and holds the name meanwhile" wit
   })
 }
 
+test "a load or a correction lists the failures that it finds during a shutdown" with scenarios {
+  setup: List<Str> = [
+    "load first first.csv",
+    "steam-off --plant --from 2019-08-01 --to 2019-08-14",
+    "steam-off --area North --from 2019-05-01 --to 2019-05-31",
+    "steam-off --trap T2 --from 2019-06-01",
+  ]
+
+  (command, first_line) = each(
+    ("load second", "loaded second: 10 entries, from 2019-04-30 to 2019-08-14"),
+    ("correct first", "corrected first: 10 entries, from 2019-04-30 to 2019-08-14, of which 8 new"),
+  )
+
+  with_ledger(setup, () => {
+    write_file(
+      "a.csv",
+      """
+        {header}T2,2019-06-01,South,3,7,leaking
+        T10,2019-08-14,East,3,0.01,failed_open
+        tiny,2019-05-31,North,0.001,7,leaking
+        first day,2019-05-01,North,3,7,failed_open
+        day before,2019-04-30,North,3,7,failed_open
+        day after,2019-06-01,North,3,7,failed_open
+        T1,2019-05-10,South,3,7,failed_open
+        no pressure,2019-08-01,North,3,0,failed_open
+        closed,2019-08-01,North,3,7,failed_closed
+        good,2019-08-01,North,3,7,good
+
+        """,
+    )
+
+    lines = output("{command} a.csv").lines().map(line => Text(line))
+    new_traps = lines.filter(line => line.starts_with("new trap: "))
+    notices = ["T10", "T2", "first day", "tiny"].map(trap => "steam is off: {trap}")
+    expect new_traps.size == if command == "load second" { 8 } else { 0 }
+    expect lines == List.filled(1, Text(first_line)) + new_traps + notices
+    expect output("{command} a.csv") == "no change: the ledger has that already\n"
+  })
+}
+
+test "a correction lists each such failure in its file, and none that isn't" with scenarios {
+  with_ledger(["load second second.csv", "steam-off --plant --from 2019-01-01"], () => {
+    write_file(
+      "a.csv",
+      "{header}T1,2019-02-01,North,3,7,failed_open\nT3,2019-02-01,East,3,7,good\n",
+    )
+    expect output("correct second a.csv") == """
+      corrected second: 2 entries, from 2019-02-01 to 2019-02-01, of which 1 new
+      steam is off: T1
+
+      """
+  })
+}
+
+test "a heating season and a trap that's valved off, from start to end" with scenarios {
+  with_ledger([], () => {
+    write_file(
+      "a.csv",
+      """
+        {header}H1,2024-11-15,Heating,3,7,good
+        H2,2024-11-15,Heating,3,7,good
+        L1,2025-03-01,Laundry,3,7,good
+
+        """,
+    )
+    expect run_command("books load 2024 a.csv").stdout
+      == "loaded 2024: 3 entries, from 2024-11-15 to 2025-03-01\n"
+    expect output("steam-off --area Heating --from 2025-05-01 --to 2025-09-30")
+      == "recorded a shutdown of area Heating from 2025-05-01 to 2025-09-30\n"
+    expect output("steam-off --trap L1 --from 2025-09-15")
+      == "recorded a shutdown of trap L1 from 2025-09-15\n"
+
+    write_file(
+      "b.csv",
+      """
+        {header}L1,2025-11-15,Laundry,3,7,leaking
+        H1,2025-11-15,Heating,3,7,failed_open
+        H2,2025-08-01,Heating,3,7,failed_closed
+        H3,2025-09-30,Heating,3,7,failed_open
+
+        """,
+    )
+    expect output("load 2025 b.csv") == """
+      loaded 2025: 4 entries, from 2025-08-01 to 2025-11-15
+      new trap: H3
+      steam is off: H3
+      steam is off: L1
+
+      """
+
+    expect output("steam-on --area Heating --from 2025-07-01 --to 2025-07-03")
+      == "removed the shutdown of area Heating from 2025-07-01 to 2025-07-03\n"
+    expect refusal("steam-on --trap H1 --from 2025-08-01")
+      == "trap H1 has no shutdown on any of those days"
+    expect output("shutdowns") == """
+      place,name,first_day,last_day
+      area,Heating,2025-05-01,2025-06-30
+      area,Heating,2025-07-04,2025-09-30
+      trap,L1,2025-09-15,
+
+      """
+    expect output("losses --to 2025-12-31") == """
+      trap,area,condition,surveyed,first_day,last_day,kg_per_day
+      H1,Heating,failed_open,2025-11-15,2025-07-01,2025-07-03,427.510
+      H1,Heating,failed_open,2025-11-15,2025-10-01,2025-12-31,427.510
+      H3,Heating,failed_open,2025-09-30,2025-10-01,2025-12-31,427.510
+      L1,Laundry,leaking,2025-11-15,2025-07-08,2025-09-14,106.877
+
+      """
+  })
+}
+
 fn set_clock(to: Str) {
   now = time.parse(to) else panic("it's a time")
   move_clock(now - Moment.from_ms(checkpoint().at))

@@ -6,13 +6,13 @@ import error
 import io
 import time { Date }
 import rules/billing { BadBillDate }
-import rules/days { Day }
+import rules/days { Day, Span }
 import rules/ledger { Change, Ledger, Outcome, Refusal, Round }
 import rules/losses
 import rules/prices { NoPrice }
 import rules/report { Grouping, Query }
 import rules/shutdowns { Place }
-import rules/survey { Name }
+import rules/survey { Name, Survey }
 import storage/store
 import ./arguments { Command, Report, Shutdown, span }
 import ./new_names { BadName, is_held, is_surveyed, new_traps }
@@ -77,30 +77,56 @@ fn carry_out(folder: Path, command: Command) -> Text {
 
 // It lists the new traps, since a tag that's mistyped as ST1 for ST-1 can't be told from one.
 fn load(folder: Path, round: Name, entries: Round) -> Text {
-  var added = List<Name>()
+  var added = List<Name>(), hidden = List<Name>()
   outcome = store.change(folder, ledger => {
     new_names.check(ledger, round, entries)
     if not ledger.rounds.is_empty() { added = new_traps(ledger, entries) }
+    hidden = hidden_failures(ledger, entries)
     :load(round, entries)
   })
 
-  notices = added.map(trap => "\nnew trap: {trap}").join("")
+  notices = notice_lines("new trap", added) + notice_lines("steam is off", hidden)
   confirm(outcome, "loaded {round}: {describe(entries)}{notices}")
 }
 
 // It says how many entries were added, since a mistyped tag adds one in place of replacing it.
 fn correct(folder: Path, round: Name, entries: Round) -> Text {
-  var added = 0
+  var added = 0, hidden = List<Name>()
   outcome = store.change(folder, ledger => {
     new_names.check(ledger, round, entries)
     if ledger.rounds.get(round) is some(loaded) {
       added = entries.count((trap, _) => not loaded.has(trap))
     }
 
+    hidden = hidden_failures(ledger, entries)
     :correct(round, entries)
   })
 
-  confirm(outcome, "corrected {round}: {describe(entries)}, of which {added} new")
+  notices = notice_lines("steam is off", hidden)
+  confirm(outcome, "corrected {round}: {describe(entries)}, of which {added} new{notices}")
+}
+
+// The traps that these entries found passing steam on a day when it's recorded as off, in order of
+// their tags. Each may show a shutdown that somebody forgot to end.
+fn hidden_failures(ledger: Ledger, entries: Round) -> List<Name> {
+  claim every trap: Name {
+    result.has(trap)
+      == (entries.get(trap) is some(entry)
+        and entry.condition is :failed_open | :leaking
+        and entry.pressure > 0
+        and ledger.shutdowns.is_off(trap, entry.area, entry.day))
+  }
+
+  entries.keys().filter(trap => is_hidden(ledger, trap, entries[trap])).sorted()
+}
+
+fn is_hidden(ledger: Ledger, trap: Name, entry: Survey) -> Bool {
+  if entry.condition is :good | :failed_closed or entry.pressure == 0 { return false }
+  ledger.shutdowns.days_on(trap, entry.area, Span.through(entry.day, entry.day)).is_empty()
+}
+
+fn notice_lines(label: Str, traps: [Name]) -> Text {
+  traps.map(trap => "\n{label}: {trap}").join("")
 }
 
 fn steam_off(folder: Path, asked: Shutdown) -> Text {
