@@ -847,6 +847,23 @@ test "after a crash, a price or a removal is wholly made or absent" with scenari
   })
 }
 
+test "after a crash, a change to the shutdowns is wholly made or absent" with scenarios {
+  set_time_limit(120s)
+  setup: List<Str> = [
+    "load first first.csv",
+    "steam-off --area North --from 2019-05-01 --to 2019-05-31",
+    "steam-off --area North --from 2019-07-01",
+  ]
+
+  // The first joins two periods, and the second shortens both.
+  command = each("steam-off", "steam-on")
+  with_ledger(setup, () => {
+    check_all_or_nothing("books {command} --area North --from 2019-05-20 --to 2019-07-10", reads: [
+      "books shutdowns",
+    ])
+  })
+}
+
 test "a change that the disk won't take exits with 3, and can be made later" with scenarios {
   with_ledger(["load first first.csv"], () => {
     set_disk_fault(each(:full, :error))
@@ -952,6 +969,7 @@ test "a ledger from before there were counts is read, and gets one" with scenari
     write_file("books/changes.1", "\n{"-".repeat(62)}\n")
     expect output("show first") == "{header}T1,2019-01-01,North,3.000,7.00,good\n"
     expect output("prices") == "from,price_per_tonne\n2019-01-01,30.00\n"
+    expect output("shutdowns") == shutdowns_header
 
     expect output("bill --to 2019-02-01") == "issued bill 2, to 2019-02-01\n"
     expect read_file("books/changes.count") == "11\n"
@@ -964,7 +982,8 @@ test "a ledger from before there were counts is read, and gets one" with scenari
   })
 }
 
-// Commands that may run at the same time: each that writes, and one that reads.
+// Commands that may run at the same time: each that writes rounds, prices or bills, and one that
+// reads.
 table Concurrent | command: Str {
   load           | "books load third correction.csv"
   load_other     | "books load third first.csv"
@@ -1000,6 +1019,28 @@ test "two bills at once don't charge for the same days" with scenarios {
       reads: state_reads,
     ),
   )
+}
+
+test "a change to the shutdowns takes turns with another command" with scenarios {
+  set_time_limit(5m)
+  setup: List<Str> = [
+    "load second second.csv",
+    "price 2019-01-01 30",
+    "steam-off --trap T1 --from 2019-03-01",
+  ]
+
+  (one, other) = each(
+    ("steam-off --trap T1 --from 2019-02-10", "steam-on --trap T1 --from 2019-02-20"),
+    ("steam-off --trap T2 --from 2019-02-10", "strike second T2"),
+    ("steam-off --area East --from 2019-02-10", "load third correction.csv"),
+    ("steam-off --plant --from 2019-02-10", "correct second correction.csv"),
+    ("steam-on --trap T1 --from 2019-03-10", "bill --to 2019-03-31"),
+  )
+
+  (first, second) = each((one, other), (other, one))
+  with_ledger(setup, () => {
+    check_concurrent("books {first}", "books {second}", reads: state_reads + ["books shutdowns"])
+  })
 }
 
 test "a command that runs while a ledger is being started sees all of it or none" with scenarios {

@@ -1,5 +1,6 @@
 #!/bin/sh
-# A large site: 10,000 traps, surveyed twice a year for 15 years, with a new price each year.
+# A large site: 10,000 traps, surveyed twice a year for 15 years, with a new price and some
+# shutdowns each year.
 set -eu
 
 for year in $(seq 2005 2019); do
@@ -18,11 +19,17 @@ for year in $(seq 2005 2019); do
     "$PROGRAM" books load "$year-$month" round.csv > /dev/null
   done
 
+  # These overlap, and the trap's reaches back into the year that was billed before.
+  "$PROGRAM" books steam-off --plant --from "$year-08-01" --to "$year-08-14" > /dev/null
+  "$PROGRAM" books steam-off --area "Area 1" --from "$year-05-01" --to "$year-09-30" > /dev/null
+  "$PROGRAM" books steam-off --trap "T$year" --from "$((year - 1))-06-01" > /dev/null
+
   # Each year's spring round finds onsets in the year that was billed before.
   "$PROGRAM" books bill --to "$year-12-31" > /dev/null
 done
 
 "$PROGRAM" books correct 2010-03 round.csv > /dev/null
+"$PROGRAM" books steam-on --area "Area 1" --from 2008-07-01 --to 2012-06-30 > /dev/null
 "$PROGRAM" books bill --to 2019-12-31 > /dev/null
 
 # The bills and each kind of report have to agree on the trap-days, grams and cents.
