@@ -6,7 +6,7 @@ import error
 import io
 import time { Date }
 import rules/billing { BadBillDate }
-import rules/days { Day, Span }
+import rules/days { Day }
 import rules/ledger { Change, Ledger, Outcome, Refusal, Round }
 import rules/losses
 import rules/prices { NoPrice }
@@ -122,7 +122,7 @@ fn hidden_failures(ledger: Ledger, entries: Round) -> List<Name> {
 
 fn is_hidden(ledger: Ledger, trap: Name, entry: Survey) -> Bool {
   if entry.condition is :good | :failed_closed or entry.pressure == 0 { return false }
-  ledger.shutdowns.days_on(trap, entry.area, Span.through(entry.day, entry.day)).is_empty()
+  not ledger.shutdowns.is_on(trap, entry.area, entry.day)
 }
 
 fn notice_lines(label: Str, traps: [Name]) -> Text {

@@ -96,3 +96,7 @@ fn DaySet.count_before(self, day: Int) -> Int { @runs.partition_point(run => run
 pub spec fn DaySet.includes(self, day: Int) -> Bool {
   any run in @runs { run.has(day) }
 }
+
+pub proof fn each_day_is_in_one_run(set: DaySet, day: Int) {
+  claim set.runs.count(run => run.has(day)) == Int(set.includes(day))
+}

@@ -1,12 +1,13 @@
 // Finds the days on which each trap lost steam.
 pub module
 
+import ./day_set { each_day_is_in_one_run }
 import ./days { Span }
 import ./ledger { Ledger }
 import ./shutdowns { Place }
 import ./steam { DailyGrams, daily_grams }
 import ./survey { Name, Survey }
-import ./timeline
+import ./timeline { Finding }
 
 // A trap lost `grams` on each of `days`, as `survey` found.
 pub data Loss { trap: Name, survey: Survey, days: Span, grams: DailyGrams }
@@ -56,17 +57,54 @@ pub fn losses(ledger: Ledger, period: Span) -> List<Loss> {
         }
       }
 
-      grams = daily_grams(finding.survey)
-      if grams > 0 and finding.days.size() > 0 {
-        on = ledger.shutdowns.days_on(trap, finding.survey.area, finding.days)
-        for days in on.runs {
-          found.push(Loss { trap, survey: finding.survey, days, grams })
-        }
-      }
+      add_losses(edit found, ledger, period, trap, finding)
     }
   }
 
   found
+}
+
+// Adds a loss for each run of a finding's days on which the steam is on.
+fn add_losses(edit found: List<Loss>, ledger: Ledger, period: Span, trap: Name, finding: Finding) {
+  proved require every loss in found { is_true_loss(ledger, period, loss) }
+  proved require every day: Int {
+    if finding.days.has(day) {
+      period.has(day)
+        and timeline.standing(timeline.in_order(surveys_of(ledger, trap)), day) == finding.survey
+    }
+  }
+
+  claim every loss in found { is_true_loss(ledger, period, loss) }
+  claim every other: Name {
+    every day: Int {
+      is_added = other == trap and finding.days.has(day) and losing(ledger, trap, day) is not none
+      covering(found, other, day) == covering(old found, other, day) + Int(is_added)
+    }
+  }
+
+  grams = daily_grams(finding.survey)
+  if grams == 0 { return }
+
+  on = ledger.shutdowns.days_on(trap, finding.survey.area, finding.days)
+  for at, days in on.runs {
+    invariant every loss in found { is_true_loss(ledger, period, loss) }
+    invariant every other: Name {
+      every day: Int {
+        added = if other == trap { on.runs[..at].count(run => run.has(day)) } else { 0 }
+        covering(found, other, day) == covering(old found, other, day) + added
+      }
+    }
+
+    prove on.includes(days.start) and on.includes(days.end - 1)
+    prove every day in days.start..days.end { on.includes(day) }
+    prove every day in days.start..days.end { losing(ledger, trap, day) == finding.survey }
+    prove is_true_loss(ledger, period, Loss { trap, survey: finding.survey, days, grams })
+    found.push(Loss { trap, survey: finding.survey, days, grams })
+  }
+
+  prove every day: Int { on.runs.count(run => run.has(day)) == Int(on.includes(day)) } by {
+    each_day_is_in_one_run(on, day)
+  }
 }
 
 // The rounds are taken by name, so that the order of loading never breaks a tie between two
@@ -153,4 +191,16 @@ pub proof fn same_rounds_same_losses(corrected: Ledger, fresh: Ledger, trap: Nam
     (a, b) => a < b,
   )
   prove identical(surveys_of(corrected, trap), surveys_of(fresh, trap))
+}
+
+// Shutdowns take away just their own days. They move no onset, end no failure and add no loss.
+pub proof fn other_days_lose_the_same(ledger: Ledger, never_shut: Ledger, trap: Name, day: Int) {
+  require identical(ledger.rounds, never_shut.rounds), never_shut.shutdowns.by_place.is_empty()
+
+  claim if losing(never_shut, trap, day) is some(survey)
+      and not ledger.shutdowns.is_off(trap, survey.area, day) {
+    losing(ledger, trap, day) == survey
+  } else {
+    losing(ledger, trap, day) is none
+  }
 }

@@ -2,7 +2,7 @@
 pub module
 
 import ./day_set { DaySet }
-import ./days { Span }
+import ./days { Day, Span }
 import ./survey { Name }
 
 pub type Place = plant | area(Name) | trap(Name)
@@ -60,6 +60,13 @@ pub fn Shutdowns.days_on(self, trap: Name, area: Name, days: Span) -> DaySet {
   if @by_place.get(:area(area)) is some(off) { on.subtract(off) }
   if @by_place.get(:trap(trap)) is some(off) { on.subtract(off) }
   on
+}
+
+pub fn Shutdowns.is_on(self, trap: Name, area: Name, day: Day) -> Bool {
+  claim result == not @is_off(trap, area, day)
+
+  days = Span.through(day, day)
+  @days_on(trap, area, days).has_all(days)
 }
 
 // Whether the steam is off on a day, for a trap that's in this area then.
