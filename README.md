@@ -2,48 +2,65 @@
 
 Keeps steam trap survey rounds in a folder, and bills the steam that failed traps lose. A failure is
 taken to have begun midway between the trap's last good survey and the one that found it, and lasts
-until a survey finds the trap good again. [NOTES.md](NOTES.md) has the formula, and the other choices
-that the spec left open.
+until a survey finds the trap good again. It loses nothing on days when its steam is off.
+[NOTES.md](NOTES.md) has the formula, and the other choices that the spec left open.
 
 ## Using it
 Build it with `stet build -o tmp/trap-ledger`, and put that on your PATH. The first argument is the
-ledger's folder, which the first `load` or `price` creates.
+ledger's folder, which the first `load` or `price` creates. In this example the heating is off each
+summer, so H1, whose onset is on 2025-08-31, loses steam only from October to the middle of April.
 
 ```console
 $ cat 2025.csv
 trap,date,area,orifice_mm,pressure_barg,condition
 T1,2025-03-01,Boiler house,3,7,good
 T2,2025-03-02,Laundry,4.763,3.5,good
+H1,2025-03-02,Heating,3,7,good
 $ cat 2026.csv
 trap,date,area,orifice_mm,pressure_barg,condition
 T1,2026-03-01,Boiler house,3,7,failed_open
 T2,2026-03-02,Laundry,4.763,3.5,leaking
+H1,2026-03-02,Heating,3,7,failed_open
 $ trap-ledger plant load 2025 2025.csv
-loaded 2025: 2 entries, from 2025-03-01 to 2025-03-02
+loaded 2025: 3 entries, from 2025-03-01 to 2025-03-02
 $ trap-ledger plant load 2026 2026.csv
-loaded 2026: 2 entries, from 2026-03-01 to 2026-03-02
+loaded 2026: 3 entries, from 2026-03-01 to 2026-03-02
 $ trap-ledger plant price 2025-01-01 30
 steam costs 30.00 a tonne from 2025-01-01
+$ trap-ledger plant steam-off --area Heating --from 2025-05-01 --to 2025-09-30
+recorded a shutdown of area Heating from 2025-05-01 to 2025-09-30
+$ trap-ledger plant steam-off --area Heating --from 2026-04-16
+recorded a shutdown of area Heating from 2026-04-16
+$ trap-ledger plant steam-on --area Heating --from 2026-10-01
+removed the shutdown of area Heating from 2026-10-01
+$ trap-ledger plant shutdowns
+place,name,first_day,last_day
+area,Heating,2025-05-01,2025-09-30
+area,Heating,2026-04-16,2026-09-30
 $ trap-ledger plant losses --to 2026-03-31
 trap,area,condition,surveyed,first_day,last_day,kg_per_day
+H1,Heating,failed_open,2026-03-02,2025-10-01,2026-03-31,427.510
 T1,Boiler house,failed_open,2026-03-01,2025-08-30,2026-03-31,427.510
 T2,Laundry,leaking,2026-03-02,2025-08-31,2026-03-31,151.731
 $ trap-ledger plant report --to 2026-03-31 --by area --by year
 area,year,trap_days,steam_kg,cost
 Boiler house,2025,124,53011.240,1590.92
 Boiler house,2026,90,38475.900,1154.70
+Heating,2025,92,39330.920,1180.36
+Heating,2026,90,38475.900,1154.70
 Laundry,2025,123,18662.913,559.65
 Laundry,2026,90,13655.790,409.50
-total,,427,123805.843,3714.77
+total,,609,201612.663,6049.83
 $ trap-ledger plant bill --to 2026-03-31
 issued bill 1, to 2026-03-31
 $ trap-ledger plant bill --to 2026-04-30
 issued bill 2, to 2026-04-30
 $ trap-ledger plant show-bill 2
 trap,area,trap_days,steam_kg,cost
+H1,Heating,15,6412.650,192.45
 T1,Boiler house,30,12825.300,384.90
 T2,Laundry,30,4551.930,136.50
-total,,60,17377.230,521.40
+total,,75,23789.880,713.85
 ```
 
 | Command | What it does |
@@ -52,16 +69,24 @@ total,,60,17377.230,521.40
 | `correct ROUND FILE` | Replaces or adds the entries that the file lists, and leaves the round's others. |
 | `strike ROUND TRAP`, `withdraw ROUND` | Removes one entry, or a whole round. |
 | `price DATE PRICE`, `remove-price DATE` | Sets the price of a tonne of steam from that day on, or removes it. |
+| `steam-off PLACE --from DATE [--to DATE]` | Adds those days to a place's shutdowns. PLACE is one of `--plant`, `--area NAME` and `--trap TAG`. Both dates are included, and may be in the future. Without `--to`, there's no end. |
+| `steam-on PLACE --from DATE [--to DATE]` | Takes those days out of that place's shutdowns, and no other place's. So it can end, shorten, split or undo one. |
 | `losses [--from DATE] --to DATE` | Lists each run of days on which a trap lost steam. Both dates are included. |
 | `report [--from DATE] --to DATE` | Totals the loss, billed or not, `--by` any of `trap`, `area`, `month`, `quarter` and `year`. `--trap` and `--area` narrow it. It records nothing. |
-| `bill --to DATE` | Charges for all the loss to that day that no earlier bill has. If a correction has changed what was billed, it charges or credits the difference. |
-| `rounds`, `show ROUND`, `prices`, `bills`, `show-bill NUMBER` | Print what the ledger holds, as CSV. |
+| `bill --to DATE` | Charges for all the loss to that day that no earlier bill has. If a correction or a shutdown has changed what was billed, it charges or credits the difference. |
+| `rounds`, `show ROUND`, `prices`, `shutdowns`, `bills`, `show-bill NUMBER` | Print what the ledger holds, as CSV. |
 
 A new tag, area or round name is refused if it differs from another only in capitals, spacing or
 hidden characters. But ST-1 and ST1 are two traps, since no program can tell whether they're one, and
 so are tags with like letters from two alphabets. A repair that's loaded under one doesn't end the
 other's loss. So that you can see such a slip, `load` prints `new trap: TAG` for each trap that no
 round had until then, unless the ledger had no rounds.
+
+A trap's steam is off on a day if the plant, the trap, or the area to which that day's loss would be
+billed is shut down. Such a day isn't in `losses`, a report or a bill, and needs no price. A shutdown
+never moves an onset or ends a failure, so the loss resumes when the steam is back. One that's
+forgotten could hide a failure for years. So `load` and `correct` print `steam is off: TAG` for each
+entry that's failed open or leaking, above 0 bar, on a day when its steam is recorded as off.
 
 It exits with 1 if it refuses a command, 2 for a wrong command line, 3 if the ledger's files can't be
 read or written or are damaged, and 4 if its output was lost. After a crash or a 3, run the command
@@ -71,13 +96,15 @@ To back a ledger up, copy its whole folder while no command is changing it. chan
 many changes the log has to hold, so a copy that was cut short is refused. If there's no better copy,
 you can accept the loss by writing a lower number there, as in `echo 0 > plant/changes.count`. Any
 bills that were lost will then be charged again. That only works for a log that has lost its end. One
-that's damaged elsewhere has to be restored from a backup.
+that's damaged elsewhere has to be restored from a backup. A version from before there were
+shutdowns can't open a ledger that has ever had one.
 
 Every command reads the whole ledger. With 10,000 traps and 30 rounds, each takes under a second.
 
 ## The layers
 src/rules has the billing rules, which use no files and import no other layer: start at
-timeline.stet, steam.stet and billing.stet. src/storage keeps the log, and src/command drives them both.
+timeline.stet, steam.stet, shutdowns.stet and billing.stet. src/storage keeps the log, and
+src/command drives them both.
 
 ## What's proved
 These are about the ledger or the round that a command has read, and the values that the rules work
@@ -89,25 +116,32 @@ would stop the command, and isn't ruled out. They take each tag to be a differen
   no sooner, and stays so until it's found good. No failure reaches past a good survey.
 - A day's steam is NOTES.md's formula, to the nearest gram. A trap that's good, failed closed or at
   no pressure loses nothing.
+- No day on which a trap's steam is off is a day of loss, however shutdowns overlap. Every other day
+  loses just what it would with no shutdowns.
 - Each day of a period on which a trap lost steam is in exactly one listed loss, and no other day is.
 - Each day costs the price that was last set on or before it, to the nearest cent.
 - A new bill and the ledger's earlier ones add up to exactly what's owed, in days, steam and money,
   for each trap and area. What's owed is each day's loss up to the bill's date, counted once, from
-  the ledger's rounds and prices. A bill is refused if its date is in the future or before the last
-  bill's, or if a day of loss has no price, and the rules refuse it for nothing else. The `bill`
-  command gives that bill, unaltered, to the ledger that it was drawn from. Which day it takes for
-  today is only tested.
+  the ledger's rounds, prices and shutdowns. A bill is refused if its date is in the future or before
+  the last bill's, or if a day of loss has no price, and the rules refuse it for nothing else. The
+  `bill` command gives that bill, unaltered, to the ledger that it was drawn from. Which day it takes
+  for today is only tested.
 - A report's rows add up to each day of the losses that were asked about, however they're grouped.
   It's refused if one of those days has no price. Which row a day goes in is only tested.
-- Each change does just what the table above says to the entries, the rounds and the prices. The
-  rules refuse one only if it names what isn't there, or loads over a round that differs, and then
-  nothing is altered. No change alters or removes an issued bill.
-- Two ledgers that hold the same rounds and prices lose steam on the same days and owe the same,
-  whatever corrections led there. That their reports have the same rows is only tested.
+- Each change does just what the table above says to the entries, the rounds, the prices and the
+  shutdowns. The rules refuse one only if it names what isn't there, or loads over a round that
+  differs, and then nothing is altered. No change alters or removes an issued bill. That `steam-off`
+  needs a name that the ledger holds is only tested.
+- One place's shutdowns are kept in order, and no two of them overlap or touch.
+- Two ledgers that hold the same rounds, prices and shutdowns lose steam on the same days and owe the
+  same, whatever corrections led there. That their reports have the same rows is only tested.
 - A file that's read as a round has no survey later than the day after today. Which day is taken for
   today, and that a sound file is accepted, are only tested.
 - The new traps that are found for a load are just those in its file that no round has. Their order,
   and when they're printed, are only tested.
+- The traps that are found for `steam is off` are just those whose entry in the file is failed open
+  or leaking, above 0 bar, on a day when its steam is off. Their order, and when they're printed, are
+  only tested too.
 - A change is at most one record of the log, which reads back as the change that the ledger accepted.
   Storage calls it made only once the log has confirmed it and changes.count has been saved. The
   number that's saved there is only tested.
@@ -128,8 +162,8 @@ would stop the command, and isn't ruled out. They take each tag to be a differen
   real kills too.
 - That a log that's cut short or has a byte changed is refused, unless no change is affected, and so
   is a copy that lacks files that it needs. Its files are then left as they were.
-- That hidden characters or other capitals don't make one trap or area into two, and that stray
-  quotes in a file don't lose a row.
+- That hidden characters or other capitals don't make one trap or area into two, even while only a
+  shutdown has its name, and that stray quotes in a file don't lose a row.
 - That empty rows and ignored columns don't change what's loaded, and that no other row is skipped.
 - That commands which run at once act as if they took turns.
 - Reading and writing CSV, the totals that are printed, the command line and the exit codes.
