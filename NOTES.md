@@ -1,12 +1,17 @@
 # Notes
 
 ## Open questions about the spec
-None.
+1. **Should an area's bill wait for another area's credit?** Say that North has been billed for a
+   trap's days, and a correction then moves them to East. A bill for East alone would charge for them
+   while North is still charged, against rule 2. So it's refused until North, or the whole plant, has
+   been billed again. The other way would be to put North's credit on East's bill, but that would mix
+   two areas' money in one total.
 
 ## Rules that must always hold
 1. A failure's onset is a whole number of days after the last good survey, midway to the failed one,
    on the earlier day if the gap is odd, and never after the failed survey.
-2. No trap-day of loss is billed twice, however the rounds or the bills overlap.
+2. No trap-day of loss is billed twice, however the rounds or the bills overlap. So none is ever
+   charged to two areas at once.
 3. Each day of loss costs what steam cost on that day. A day with no price is never taken as free.
 4. After a crash, a round is wholly loaded or absent, and one that was reported loaded is there.
 5. Totals after any corrections equal those from loading the corrected rounds fresh.
@@ -19,8 +24,9 @@ None.
 10. A ledger that an earlier version wrote still opens, and gives the same reports and bills.
 11. No day on which a trap's steam was off adds to a total, however shutdowns overlap, and every
     other day loses just what it would with no shutdowns.
-12. After each bill, the bills add up to the report to its date, in whatever order rounds,
-    corrections and shutdowns were entered.
+12. After a bill for the whole plant, all the bills add up to the report to its date, whatever areas
+    were billed before. After a bill for an area, that area's charges on all the bills add up to its
+    report to that date. Both hold in whatever order rounds, corrections and shutdowns were entered.
 13. After a crash, a change to the shutdowns is wholly made or absent, and one that was reported is
     there.
 
@@ -28,8 +34,9 @@ None.
 The owner has settled these seven.
 1. **A report isn't a bill.** `report` only answers a question and records nothing, so two reports
    that overlap both show the days that they share. `bill` is what charges. It's recorded, covers
-   every day up to its date, and charges only what earlier bills haven't. It has no first day, since
-   a new round finds onsets in periods that have been billed already.
+   every day up to its date, for the whole plant or one area, and charges only what earlier bills
+   haven't. It has no first day, since a new round finds onsets in periods that have been billed
+   already.
 2. **A loss ends on the day of the next survey that finds the trap good,** which isn't billed. So a
    repair is loaded as a good survey on its day. Until then the loss goes on, on each day that
    the trap's steam is on.
@@ -89,10 +96,20 @@ The rest are smaller.
   commas to be parts of two rows, as between two ditto marks.
 - Loading a round again changes nothing if its entries are the same, and is refused if they differ.
 - Striking a round's last entry removes the round. Removing what isn't there is refused.
-- A report or a bill is refused if it covers a day of loss from before the first price.
+- A report or a bill is refused if it covers a day of loss from before the first price. For an
+  area's, only that area's days count.
 - A report is refused if no round has its `--trap` or its `--area`, even if a shutdown has.
-- A bill's date can't be after today in UTC, or before the last bill's. A bill with no charges isn't
-  issued.
+- A bill's date can't be after today in UTC. An area's can't be before that of an earlier bill for
+  that area or the whole plant, and the whole plant's can't be before any earlier bill's. The refusal
+  gives the latest date that's in the way. A bill with no charges isn't issued, so its date is in
+  nobody's way.
+- An area's bill has lines for that area alone, credits included. It's refused if no round and no bill
+  has the area, even if a shutdown has.
+- An area stays charged for the trap-days that it was losing when its latest bill, or the plant's, was
+  issued, up to that bill's date. Another area's bill that would be issued is refused if it covers one
+  of them. The message gives the trap, the area that's charged and the date of that area's bill.
+  Billing that area again, even to the same date, credits it. If two areas wait for each other, or the
+  one that's charged has nothing left to bill, a bill for the whole plant settles both.
 - A command that changes the ledger waits up to a minute for another that's doing so.
 - A ledger from before there was a changes.count gets one at its next change. Until then, the loss of
   its log's end can't be seen.
