@@ -242,9 +242,9 @@ test "bills add up to the report, and a correction doesn't alter one that's issu
 
       """
     expect output("bills") == """
-      bill,to,trap_days,steam_kg,cost
-      1,2019-01-31,31,8443.315,253.43
-      2,2019-03-31,44,23619.935,841.19
+      bill,to,trap_days,steam_kg,cost,area
+      1,2019-01-31,31,8443.315,253.43,
+      2,2019-03-31,44,23619.935,841.19,
 
       """
     expect output("report --to 2019-03-31").ends_with("total,75,32063.250,1094.62\n")
@@ -276,9 +276,9 @@ test "a heating trap isn't billed for the summer" with scenarios {
 
     _ = output("bill --to 2025-12-31")
     expect output("bills") == """
-      bill,to,trap_days,steam_kg,cost
-      1,2025-12-31,197,84219.470,2527.51
-      "2","2025-12-31","-138","-58996.380","-1770.54"
+      bill,to,trap_days,steam_kg,cost,area
+      1,2025-12-31,197,84219.470,2527.51,
+      "2","2025-12-31","-138","-58996.380","-1770.54",""
 
       """
   })
@@ -974,9 +974,9 @@ test "a ledger from before there were counts is read, and gets one" with scenari
     expect output("bill --to 2019-02-01") == "issued bill 2, to 2019-02-01\n"
     expect read_file("books/changes.count") == "11\n"
     expect output("bills") == """
-      bill,to,trap_days,steam_kg,cost
-      1,2019-01-31,16,6840.160,205.28
-      2,2019-02-01,1,427.510,12.83
+      bill,to,trap_days,steam_kg,cost,area
+      1,2019-01-31,16,6840.160,205.28,
+      2,2019-02-01,1,427.510,12.83,
 
       """
   })

@@ -51,6 +51,6 @@ for run in $runs; do wait "$run"; done
 # However many copies of the round survived, each trap is billed for ten days, once.
 "$PROGRAM" books bills > bills
 diff - bills <<'END'
-bill,to,trap_days,steam_kg,cost
-1,2019-01-10,500000,213755000.000,6415000.00
+bill,to,trap_days,steam_kg,cost,area
+1,2019-01-10,500000,213755000.000,6415000.00,
 END

@@ -66,10 +66,11 @@ pub fn loss_list(found: [Loss]) -> Text {
 }
 
 pub fn bills(ledger: Ledger) -> Text {
-  var out = begin(["bill", "to", "trap_days", "steam_kg", "cost"])
+  var out = begin(["bill", "to", "trap_days", "steam_kg", "cost", "area"])
   for at, issued in ledger.bills {
     labels: List<Text> = ["{at + 1}", date(issued.last_day)]
-    out.write_row(labels + amounts(totals.sum(issued.charges.values())))
+    area: Text = issued.area else ""
+    out.write_row(labels + amounts(totals.sum(issued.charges.values())) + [area])
   }
 
   out.take_text()

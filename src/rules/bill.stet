@@ -12,8 +12,9 @@ pub data Account { trap: Name, area: Name }
 pub type Amounts = Map<Account, Totals>
 
 // Together with the bills before it, a bill charges for all the loss up to and including
-// `last_day`. It's saved with its amounts, so that no later change can alter it.
-pub data Bill { last_day: Day, charges: Amounts }
+// `last_day`, in its area, or in the whole plant if it has none. It's saved with its amounts, so
+// that no later change can alter it.
+pub data Bill { last_day: Day, charges: Amounts, area: Name? = none }
 
 // Returns what's still to be charged, or credited, once `bills` are taken from what's owed.
 pub fn unbilled(take owed: Amounts, bills: [Bill]) -> Amounts {
