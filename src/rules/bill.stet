@@ -16,6 +16,13 @@ pub type Amounts = Map<Account, Totals>
 // that no later change can alter it.
 pub data Bill { last_day: Day, charges: Amounts, area: Name? = none }
 
+// Whether a bill for `scope`, which is none for the whole plant, takes in this area.
+pub fn covers(scope: Name?, area: Name) -> Bool {
+  claim result == ((scope else area) == area)
+
+  scope is none or scope == area
+}
+
 // Returns what's still to be charged, or credited, once `bills` are taken from what's owed.
 pub fn unbilled(take owed: Amounts, bills: [Bill]) -> Amounts {
   // With this, the bills come to exactly what's owed, on every account.

@@ -3,7 +3,7 @@ pub module
 
 part proofs/billing
 
-import ./bill { Account, Amounts, Bill, amount, charged, unbilled }
+import ./bill { Account, Amounts, Bill, amount, charged, covers, unbilled }
 import ./days { Day, Span, calendar_start }
 import ./ledger { Ledger }
 import ./losses { Loss, covering, is_true_loss, losing }
@@ -15,42 +15,66 @@ import ./totals { Measure, Totals, day_worth, worth }
 
 pub type BadBillDate = in_future | before_last_bill(Day)
 
-// A bill has no first day, because a new round or a correction can change the loss in a period that
-// has been billed already.
-pub fn next_bill(ledger: Ledger, last_day: Day, today: Day) -> Bill fails BadBillDate | NoPrice {
-  // With the ledger's earlier bills, it charges each account for each day of its loss, once.
+// Bills one area, or the whole plant if `area` is none. A bill has no first day, because a new
+// round or a correction can change the loss in a period that has been billed already.
+pub fn next_bill(ledger: Ledger, last_day: Day, today: Day, area: Name? = none) -> Bill
+    fails BadBillDate | NoPrice {
+  claim if succeeds { result.last_day == last_day and result.area == area }
+
+  // With the ledger's earlier bills, it charges each of its accounts for each day of its loss,
+  // once.
   claim if succeeds {
-    result.last_day == last_day and every account: Account {
+    every account: Account {
       every measure: Measure {
-        charged(ledger.bills, account, measure) + amount(result.charges, account, measure)
-          == owed(ledger, account, last_day, measure)
+        if covers(area, account.area) {
+          charged(ledger.bills, account, measure) + amount(result.charges, account, measure)
+            == owed(ledger, account, last_day, measure)
+        }
       }
     }
   }
 
-  // It's refused for a wrong date or a day of loss with no price, and for nothing else.
+  // No area is charged or credited on another's bill.
+  claim if succeeds and area is some(only) {
+    every account, _ in result.charges { account.area == only }
+  }
+
+  // It's refused for a wrong date or one of its days of loss with no price, and for nothing else.
   claim succeeds
     == (last_day <= today
-      and (ledger.bills.last() is not some(latest) or latest.last_day <= last_day)
-      and is_priced(ledger, last_day))
+      and is_in_order(ledger.bills, area, last_day)
+      and is_priced(ledger, area, last_day))
 
   // A bill can't be taken back, so a mistyped year would hold up every later one.
   if last_day > today { fail BadBillDate.in_future }
 
   // An earlier date would credit days that were rightly billed.
-  if ledger.bills.last() is some(latest) and last_day < latest.last_day {
-    fail BadBillDate.before_last_bill(latest.last_day)
+  if billed_through(ledger.bills, area) is some(latest) and last_day < latest {
+    fail BadBillDate.before_last_bill(latest)
   }
 
-  Bill { last_day, charges: unbilled(owed_through(ledger, last_day), ledger.bills) }
+  var charges = unbilled(owed_through(ledger, area, last_day), ledger.bills)
+  charges.retain((account, _) => covers(area, account.area))
+  Bill { last_day, charges, area }
 }
 
-fn owed_through(ledger: Ledger, last_day: Day) -> Amounts {
-  claim succeeds == is_priced(ledger, last_day)
+// The latest date of the bills that have an area in common with a bill for `area`.
+fn billed_through(bills: [Bill], area: Name?) -> Day? {
+  bills
+    .filter_map(issued => {
+      if area is not some(only) or covers(issued.area, only) { issued.last_day } else { none }
+    })
+    .max()
+}
+
+fn owed_through(ledger: Ledger, area: Name?, last_day: Day) -> Amounts {
+  claim succeeds == is_priced(ledger, area, last_day)
   claim if succeeds {
     every account: Account {
       every measure: Measure {
-        amount(result, account, measure) == owed(ledger, account, last_day, measure)
+        if covers(area, account.area) {
+          amount(result, account, measure) == owed(ledger, account, last_day, measure)
+        }
       }
     }
   }
@@ -59,15 +83,20 @@ fn owed_through(ledger: Ledger, last_day: Day) -> Amounts {
   found = losses.losses(ledger, Span.through(calendar_start, last_day))
   for at, loss in found {
     invariant every done in found[..at] {
-      price_on(ledger.prices.changes, done.days.start) is not none
+      not covers(area, done.survey.area)
+        or price_on(ledger.prices.changes, done.days.start) is not none
     }
 
     invariant every account: Account {
       every measure: Measure {
-        amount(amounts, account, measure)
-          == found[..at].sum(done => share(ledger, done, account, measure))
+        if covers(area, account.area) {
+          amount(amounts, account, measure)
+            == found[..at].sum(done => share(ledger, done, account, measure))
+        }
       }
     }
+
+    if not covers(area, loss.survey.area) { continue }
 
     edit total =
       amounts.get_or_insert(Account { trap: loss.trap, area: loss.survey.area }, Totals {})
@@ -97,11 +126,22 @@ spec fn owed_on(ledger: Ledger, account: Account, day: Int, measure: Measure) ->
   day_worth(ledger.prices, day, daily_grams(survey), measure)
 }
 
-// Whether a price is in force on every day of loss, up to and including `last_day`.
-pub spec fn is_priced(ledger: Ledger, last_day: Day) -> Bool {
+// Whether each bill that's dated later is for one area, and this one is for another.
+spec fn is_in_order(bills: [Bill], area: Name?, last_day: Day) -> Bool {
+  every issued in bills {
+    issued.last_day <= last_day
+      or (area is some(one) and issued.area is some(other) and one != other)
+  }
+}
+
+// Whether a price is in force on every day of loss in the area or the plant, up to and including
+// `last_day`.
+pub spec fn is_priced(ledger: Ledger, area: Name?, last_day: Day) -> Bool {
   every trap: Name {
     every day in calendar_start..=last_day {
-      losing(ledger, trap, day) is none or price_on(ledger.prices.changes, day) is not none
+      if losing(ledger, trap, day) is some(survey) and covers(area, survey.area) {
+        price_on(ledger.prices.changes, day) is not none
+      }
     }
   }
 }

@@ -1,8 +1,8 @@
 import ./samples { day, entries, period, seen, two_failures }
 
 // Issues a bill, and returns its lines.
-fn issue(edit ledger: Ledger, date: Str) -> List<Text> {
-  drawn = next_bill(ledger, day(date), today: day("2025-12-31"))
+fn issue(edit ledger: Ledger, date: Str, area: Name? = none) -> List<Text> {
+  drawn = next_bill(ledger, day(date), today: day("2025-12-31"), area: area)
   _ = ledger.apply(:issue(drawn))
   drawn.charges
     .map(
@@ -65,4 +65,41 @@ test "a bill can't be dated in the future, or before the last one" {
   expect issue(edit ledger, "2026-01-01") fails :in_future
   _ = issue(edit ledger, "2025-12-31")
   expect issue(edit ledger, "2025-12-30") fails :before_last_bill(day("2025-12-31"))
+}
+
+test "an area's bill leaves the other areas' charges and credits for a later one" {
+  var ledger = two_failures()
+  expect issue(edit ledger, "2025-01-25", "South") == ["T2 South: 10 days, 3210"]
+  expect issue(edit ledger, "2025-01-25", "South").is_empty()
+  expect issue(edit ledger, "2025-01-26") == ["T1 North: 11 days, 14113", "T2 South: 1 days, 321"]
+
+  _ = ledger.apply(:withdraw("second"))
+  expect issue(edit ledger, "2025-01-26", "North") == ["T1 North: -11 days, -14113"]
+  expect issue(edit ledger, "2025-01-26") == ["T2 South: -11 days, -3531"]
+}
+
+test "only an area's own days of loss need a price" {
+  var ledger = two_failures()
+  _ = ledger.apply(:remove_price(day("2025-01-01")))
+  _ = ledger.apply(:steam_off(:area("South"), period("2025-01-01", "2025-02-28")))
+  expect issue(edit ledger, "2025-03-01", each("North", none)) fails NoPrice {
+    day: day("2025-01-16"),
+  }
+
+  expect issue(edit ledger, "2025-03-01", "South") == ["T2 South: 1 days, 428"]
+}
+
+test "an area's bill can be dated before another area's, and no other bill can" {
+  var ledger = two_failures()
+  _ = issue(edit ledger, "2025-01-31")
+  _ = issue(edit ledger, "2025-03-31", "North")
+  expect issue(edit ledger, "2026-01-01", "North") fails :in_future
+  expect issue(edit ledger, "2025-01-30", "North") fails :before_last_bill(day("2025-03-31"))
+  expect issue(edit ledger, "2025-01-30", "South") fails :before_last_bill(day("2025-01-31"))
+  expect issue(edit ledger, "2025-02-01", "South") == ["T2 South: 1 days, 321"]
+
+  // The latest date isn't the last bill's.
+  expect issue(edit ledger, each("2025-01-30", "2025-03-30")) fails :before_last_bill(
+    day("2025-03-31")
+  )
 }

@@ -87,7 +87,7 @@ type Step =
   | remove_price(ModelDay)
   | steam_off(Shutdown)
   | steam_on(Shutdown)
-  | bill(ModelDay)
+  | bill(ModelDay, area: Label?)
 
 type Steps = List<Step> where it.size <= 50
 
@@ -101,6 +101,7 @@ type Model {
   entries: List<(Label, Entry)> = [],
   prices: Map<Int, Int> = Map(),
   shut_days: Set<(ModelPlace, Int)> = Set(),
+  billed_to: Map<Label, Int> = Map(),
 }
 
 // Shuts a place down or opens it on each day, and returns whether that changed any.
@@ -223,11 +224,13 @@ fn report_of(books: Ledger, query: Query) -> Groups? {
   Map.of(found, row => (row.labels, row.totals))
 }
 
-// All that the bills have charged to each trap and area.
-fn billed(books: Ledger) -> Groups {
+// All that the bills have charged to each trap in these areas.
+fn billed(books: Ledger, areas: [Label]) -> Groups {
   var sums: Groups = Map()
   for issued in books.bills {
     for account, amount in issued.charges {
+      if not areas.any(area => area.name == account.area) { continue }
+
       edit sum = sums.get_or_insert([account.trap, account.area], Totals {})
       sum = sum.plus(amount)
     }
@@ -242,9 +245,36 @@ fn is_accepted(edit books: Ledger, change: Change) -> Bool {
   true
 }
 
-// Takes the steps in both. After each bill, the bills have to add up to each day's loss, once.
+// Bills to `day`, or if that's too early, to the first day that's allowed. The bills then have to
+// add up to each day's loss in the areas that were billed, once, and be as they were in the others.
+fn bill_both(edit books: Ledger, edit model: Model, day: Int, area: Label?) {
+  areas = Label.all.filter(other => area is none or area == other)
+  others = Label.all.filter(other => not areas.has(other))
+  var to = day
+  for covered in areas { to = max(to, model.billed_to.get(covered) else first_day) }
+  if day < to {
+    expect billing.next_bill(books, day, last_day, area?.name) fails :before_last_bill(to)
+  }
+
+  period = Span.through(first_day, to)
+  owed = model.report(Query { period, by: [:trap, :area], area: area?.name })
+  drawn = billing.next_bill(books, to, last_day, area?.name) catch NoPrice(_) {
+    expect owed is none
+    return
+  }
+
+  before = billed(books, others)
+  if books.apply(:issue(drawn)) is :changed {
+    for covered in areas { model.billed_to[covered] = to }
+  }
+
+  expect owed == billed(books, areas)
+  expect before == billed(books, others)
+}
+
+// Takes the steps in both.
 fn play(history: History) -> (Ledger, Model) {
-  var books = Ledger.new(), model = Model {}, billed_to = first_day, steps = List<Step>()
+  var books = Ledger.new(), model = Model {}, steps = List<Step>()
   if history.opening_price is some(price) { steps.push(:price(:november_30, price)) }
   for step in steps + history.steps {
     match step {
@@ -290,18 +320,7 @@ fn play(history: History) -> (Ledger, Model) {
         change: Change = :steam_on(place_of(shutdown.place), shutdown.days())
         expect is_accepted(edit books, change) == model.set_shut(shutdown, false)
       }
-      :bill(day) => {
-        to = max(billed_to, day.number)
-        owed = model.report(Query { period: Span.through(first_day, to), by: [:trap, :area] })
-        drawn = billing.next_bill(books, to, today: last_day) catch NoPrice(_) {
-          expect owed is none
-          continue
-        }
-
-        _ = books.apply(:issue(drawn))
-        billed_to = to
-        expect owed == billed(books)
-      }
+      :bill(day, area) => bill_both(edit books, edit model, day.number, area)
     }
   }
 
