@@ -37,14 +37,24 @@ pub type Refusal =
   | no_price(day: Day)
   | no_shutdown(place: Place)
 
+// A bill has only totals. Which days it charged for follows from its date, and from the rounds and
+// the shutdowns as they were when it was issued, which are all that `ledger` has.
+pub data Basis { last_day: Day, ledger: Ledger }
+
 pub type Ledger {
-  pub readonly rounds: Map<Name, Round> = Map(),
+  pub readonly rounds: Map<Name, Frozen<Round>> = Map(),  // They're shared with the bases.
   pub readonly prices: Prices = Prices.new(),
   pub readonly shutdowns: Shutdowns = Shutdowns.new(),
   pub readonly bills: List<Bill> = [],
+
+  // That of the plant's latest bill, under none, and that of each area's latest since then.
+  bases: Map<Name?, Basis> = Map(),
 }
 
 pub fn Ledger.new() -> Ledger { Ledger {} }
+
+// The basis of the latest bill that was for this area or for the whole plant.
+pub fn Ledger.basis(self, area: Name) -> read Basis? { @bases.get(area) else @bases.get(none) }
 
 pub fn Ledger.apply(edit self, take change: Change) -> Outcome fails Refusal {
   // A change that isn't made, and so isn't saved, leaves no trace.
@@ -109,11 +119,11 @@ pub fn Ledger.apply(edit self, take change: Change) -> Outcome fails Refusal {
 
 fn Ledger.load(edit self, round: Name, take entries: Round) -> Outcome {
   if @rounds.get(round) is some(loaded) {
-    if loaded != entries { fail Refusal.round_differs(round) }
+    if loaded.value != entries { fail Refusal.round_differs(round) }
     return :already_so
   }
 
-  @rounds[round] = entries
+  @rounds[round] = Frozen.of(entries)
   :changed
 }
 
@@ -132,13 +142,18 @@ fn Ledger.correct(edit self, round: Name, entries: Round) -> Outcome {
 
   edit loaded = @rounds.get(round) else fail Refusal.no_round(round)
   if entries.all((trap, entry) => loaded.get(trap) == entry) { return :already_so }
-  for trap, entry in entries { loaded[trap] = entry }
+  loaded.edit_value(kept => {
+    for trap, entry in entries { kept[trap] = entry }
+  })
+
   :changed
 }
 
 fn Ledger.strike(edit self, round: Name, trap: Name) -> Outcome {
   edit loaded = @rounds.get(round) else fail Refusal.no_round(round)
-  if loaded.swap_remove(trap) is none { fail Refusal.no_entry(round, trap) }
+  if loaded.edit_value(kept => kept.swap_remove(trap)) is none {
+    fail Refusal.no_entry(round, trap)
+  }
 
   // An empty round couldn't have been loaded, so it doesn't stay.
   if loaded.is_empty() { _ = @rounds.swap_remove(round) }
@@ -166,6 +181,12 @@ fn Ledger.remove_price(edit self, day: Day) -> Outcome {
 
 fn Ledger.issue(edit self, take bill: Bill) -> Outcome {
   if bill.charges.is_empty() { return :already_so }
+  if bill.area is none { @bases.clear() }
+  @bases[bill.area] = Basis {
+    last_day: bill.last_day,
+    ledger: Ledger { rounds: @rounds, shutdowns: @shutdowns },
+  }
+
   @bills.push(bill)
   :changed
 }
@@ -187,7 +208,7 @@ pub spec fn Ledger.entry(self, round: Name, trap: Name) -> Survey? {
 
 spec fn Ledger.refuses(self, change: Change) -> Bool {
   match change {
-    :load(round, entries) => @rounds.get(round) is some(loaded) and loaded != entries
+    :load(round, entries) => @rounds.get(round) is some(loaded) and loaded.value != entries
     :correct(round, _) | :withdraw(round) => not @rounds.has(round)
     :strike(round, trap) => @entry(round, trap) is none
     :remove_price(day) => @prices.set_for(day) is none

@@ -1,4 +1,6 @@
+import ./bill { Account }
 import ./samples { day, entries, period, seen, two_failures }
+import ./totals { Totals }
 
 test "a round can be loaded again, but not with other entries" {
   var ledger = Ledger.new()
@@ -16,7 +18,8 @@ test "a correction replaces or adds its entries, and leaves the rest" {
   correction: Change = :correct("second", entries([("T1", mended), ("T3", missed)]))
   expect ledger.apply(correction) == :changed
   expect ledger.apply(correction) == :already_so
-  expect ledger.rounds["second"] == entries([("T1", mended), ("T2", untouched), ("T3", missed)])
+  expect ledger.rounds["second"].value
+    == entries([("T1", mended), ("T2", untouched), ("T3", missed)])
 }
 
 test "a round goes with its last entry" {
@@ -55,6 +58,32 @@ test "putting the steam on takes days from one place alone, which has to have so
   expect ledger.apply(:steam_on(:trap("T1"), year)) == :changed
   expect ledger.shutdowns.by_place.keys() == [:area("T1")]
   expect ledger.shutdowns.by_place[:area("T1")].runs == [summer]
+}
+
+fn bill_to(last_day: Day, area: Name?) -> Change {
+  account = Account { trap: "T1", area: area else "North" }
+  :issue(Bill { last_day, charges: Map.of_pairs([(account, Totals { trap_days: 1 })]), area })
+}
+
+test "an area's basis is the ledger as it was at its latest bill, or the plant's" {
+  var ledger = two_failures()
+  expect ledger.basis("North") is none
+  _ = ledger.apply(bill_to(1, "North"))
+  expect ledger.basis("South") is none
+
+  _ = ledger.apply(bill_to(2, none))
+  _ = ledger.apply(:strike("second", "T1"))
+  _ = ledger.apply(:steam_off(:plant, period("2025-05-01", "2025-09-30")))
+  _ = ledger.apply(bill_to(3, "South"))
+  _ = ledger.apply(:withdraw("second"))
+
+  north = ledger.basis("North") else panic("it has been billed")
+  expect north.last_day == 2 and north.ledger.rounds == two_failures().rounds
+  expect north.ledger.shutdowns.by_place.is_empty()
+
+  south = ledger.basis("South") else panic("it has been billed")
+  expect south.last_day == 3 and south.ledger.rounds["second"].keys() == ["T2"]
+  expect south.ledger.shutdowns.by_place.keys() == [:plant]
 }
 
 test "a saved change reads back the same" (change: Change) {
