@@ -9,6 +9,7 @@ import rules/billing { BadBillDate }
 import rules/days { Day }
 import rules/ledger { Change, Ledger, Outcome, Refusal, Round }
 import rules/losses
+import rules/moved_days { StillCharged }
 import rules/prices { NoPrice }
 import rules/report { Grouping, Query }
 import rules/shutdowns { Place }
@@ -35,6 +36,7 @@ pub fn run(folder: Path, command: Command) -> Text fails Failure {
         Failure.refused("a bill can't charge for days that haven't come yet")
       BadBillDate(:before_last_bill(day)) =>
         Failure.refused("the bills already run to {tables.date(day)}")
+      StillCharged(clash) => Failure.refused(explain_clash(clash))
       io.Error(cause) => Failure.storage_failed(cause.unquoted())
       error.Error(cause) => Failure.storage_failed(cause.operator_message())
     }
@@ -227,6 +229,11 @@ fn explain(refusal: Refusal) -> Text {
     :no_price(day) => "no price was set for {tables.date(day)}"
     :no_shutdown(place) => "{name_of(place)} has no shutdown on any of those days"
   }
+}
+
+fn explain_clash(clash: StillCharged) -> Text {
+  "trap {clash.trap} would be billed twice: area {clash.area} is charged for some of those days. "
+    + "First bill that area to {tables.date(clash.last_day)} or later, or the whole plant"
 }
 
 fn as_given(asked: Shutdown) -> Text {

@@ -7,6 +7,7 @@ import ./bill { Account, Amounts, Bill, amount, charged, covers, unbilled }
 import ./days { Day, Span, calendar_start }
 import ./ledger { Ledger }
 import ./losses { Loss, covering, is_true_loss, losing }
+import ./moved_days { StillCharged }
 import ./prices { NoPrice, price_on }
 import ./shutdowns { Place }
 import ./steam { daily_grams }
@@ -18,7 +19,7 @@ pub type BadBillDate = in_future | before_last_bill(Day)
 // Bills one area, or the whole plant if `area` is none. A bill has no first day, because a new
 // round or a correction can change the loss in a period that has been billed already.
 pub fn next_bill(ledger: Ledger, last_day: Day, today: Day, area: Name? = none) -> Bill
-    fails BadBillDate | NoPrice {
+    fails BadBillDate | NoPrice | StillCharged {
   claim if succeeds { result.last_day == last_day and result.area == area }
 
   // With the ledger's earlier bills, it charges each of its accounts for each day of its loss,
@@ -55,6 +56,8 @@ pub fn next_bill(ledger: Ledger, last_day: Day, today: Day, area: Name? = none) 
 
   var charges = unbilled(owed_through(ledger, area, last_day), ledger.bills)
   charges.retain((account, _) => covers(area, account.area))
+  if area is some(only) and not charges.is_empty() { moved_days.check(ledger, only, last_day) }
+
   Bill { last_day, charges, area }
 }
 

@@ -103,3 +103,93 @@ test "an area's bill can be dated before another area's, and no other bill can" 
     day("2025-03-31")
   )
 }
+
+// Corrects T1's failure to have been in another area.
+fn move_t1(edit ledger: Ledger, area: Name) {
+  _ = ledger.apply(:correct("second", entries([("T1", seen("2025-02-01", :failed_open, area))])))
+}
+
+test "days that a correction has moved aren't charged until their old area is credited" {
+  var ledger = two_failures()
+  _ = issue(edit ledger, "2025-01-25", each("North", none))
+  move_t1(edit ledger, "East")
+  expect issue(edit ledger, "2025-01-31", "East") fails StillCharged {
+    trap: "T1",
+    area: "North",
+    last_day: day("2025-01-25"),
+  }
+
+  expect issue(edit ledger, "2025-01-25", "North") == ["T1 North: -10 days, -12830"]
+  expect issue(edit ledger, "2025-01-31", "East") == ["T1 East: 16 days, 20528"]
+}
+
+test "a new round can move billed days too, and only a bill that covers one has to wait" {
+  var ledger = two_failures()
+  _ = issue(edit ledger, "2025-02-11", "North")
+
+  // T1 has now been in South since 11 February.
+  _ = ledger.apply(:load("third", entries([("T1", seen("2025-02-21", :failed_open, "South"))])))
+  expect issue(edit ledger, "2025-02-11", "South") fails StillCharged {
+    trap: "T1",
+    area: "North",
+    last_day: day("2025-02-11"),
+  }
+
+  expect issue(edit ledger, "2025-02-10", "South") == ["T2 South: 26 days, 8346"]
+}
+
+test "a trap that has moved is billed in its new area, though the old one is due a credit" {
+  var ledger = two_failures()
+  _ = ledger.apply(:load("third", entries([("T1", seen("2025-02-21", :failed_open, "East"))])))
+  _ = issue(edit ledger, "2025-02-28", "North")
+  _ = ledger.apply(:steam_off(:trap("T1"), period("2025-01-20", "2025-01-21")))
+  expect issue(edit ledger, "2025-02-28", "East") == ["T1 East: 18 days, 23094"]
+}
+
+test "days that were off when the old area was billed can be charged to the new one" {
+  var ledger = two_failures()
+  _ = ledger.apply(:steam_off(:area("North"), period("2025-01-01", "2025-01-20")))
+  _ = issue(edit ledger, "2025-01-25", "North")
+  move_t1(edit ledger, "East")
+  expect issue(edit ledger, "2025-01-20", "East") == ["T1 East: 5 days, 6415"]
+  expect issue(edit ledger, "2025-01-21", "East") fails StillCharged {
+    trap: "T1",
+    area: "North",
+    last_day: day("2025-01-25"),
+  }
+}
+
+test "a moved day isn't charged twice, even if its old area now owes for more days than before" {
+  var ledger = two_failures()
+  _ = issue(edit ledger, "2025-01-25", "North")
+
+  // T1 now loses steam in North from 1 to 15 January, and in East after that.
+  _ = ledger.apply(:correct("first", entries([("T1", seen("2025-01-01", :failed_open))])))
+  move_t1(edit ledger, "East")
+  expect issue(edit ledger, "2025-01-25", "East") fails StillCharged {
+    trap: "T1",
+    area: "North",
+    last_day: day("2025-01-25"),
+  }
+}
+
+test "two areas that wait for each other are settled by a bill for the whole plant" {
+  var ledger = two_failures()
+  _ = issue(edit ledger, "2025-01-25")
+  move_t1(edit ledger, "South")
+  _ = ledger.apply(:correct("second", entries([("T2", seen("2025-02-01", :leaking))])))
+  expect issue(edit ledger, "2025-01-25", "North") fails StillCharged {
+    trap: "T2",
+    area: "South",
+    last_day: day("2025-01-25"),
+  }
+
+  expect issue(edit ledger, "2025-01-25", "South") fails StillCharged {
+    trap: "T1",
+    area: "North",
+    last_day: day("2025-01-25"),
+  }
+
+  expect issue(edit ledger, "2025-01-25").size == 4
+  expect issue(edit ledger, "2025-01-26", "South") == ["T1 South: 1 days, 1283"]
+}

@@ -64,6 +64,17 @@ pub fn losses(ledger: Ledger, period: Span) -> List<Loss> {
   found
 }
 
+// Returns one trap's losses in a period, without reading the other traps' entries.
+pub fn trap_losses(ledger: Ledger, trap: Name, period: Span) -> List<Loss> {
+  var found = List<Loss>()
+  surveys = ledger.rounds.keys().sorted().filter_map(round => ledger.rounds[round].get(trap))
+  for finding in timeline.findings(surveys, period) {
+    add_losses(edit found, ledger, period, trap, finding)
+  }
+
+  found
+}
+
 // Adds a loss for each run of a finding's days on which the steam is on.
 fn add_losses(edit found: List<Loss>, ledger: Ledger, period: Span, trap: Name, finding: Finding) {
   proved require every loss in found { is_true_loss(ledger, period, loss) }

@@ -3,6 +3,7 @@
 import ./billing
 import ./days { Span }
 import ./ledger { Change, Ledger, Round }
+import ./moved_days { StillCharged }
 import ./prices { NoPrice }
 import ./report { Grouping, Query }
 import ./shutdowns { Place }
@@ -102,6 +103,7 @@ type Model {
   prices: Map<Int, Int> = Map(),
   shut_days: Set<(ModelPlace, Int)> = Set(),
   billed_to: Map<Label, Int> = Map(),
+  charged_to: Map<(Label, Int), Label> = Map(),  // The area that each trap-day is charged to.
 }
 
 // Shuts a place down or opens it on each day, and returns whether that changed any.
@@ -159,6 +161,27 @@ fn Model.price_on(self, day: Int) -> Int? {
   @prices[try latest]
 }
 
+fn Model.is_losing(self, entry: Entry, day: Int) -> Bool {
+  places: [ModelPlace; 3] = [:plant, :area(entry.area), :trap(entry.trap)]
+  entry.condition is :failed_open | :leaking
+    and entry.pressure is not :off
+    and not places.any(place => @shut_days.has((place, day)))
+}
+
+// The area of each trap-day that was lost in one of these areas, up to and including `to`.
+fn Model.days_lost(self, areas: [Label], to: Int) -> Map<(Label, Int), Label> {
+  var lost = Map<(Label, Int), Label>()
+  for trap in Label.all {
+    history = @history(trap)
+    for day in first_day..=to {
+      entry = entry_on(history, day) else continue
+      if areas.has(entry.area) and @is_losing(entry, day) { lost[(trap, day)] = entry.area }
+    }
+  }
+
+  lost
+}
+
 // Returns none if a day of loss has no price.
 fn Model.report(self, query: Query) -> Groups? {
   var groups: Groups = Map()
@@ -169,17 +192,9 @@ fn Model.report(self, query: Query) -> Groups? {
     for day in query.period.start..query.period.end {
       entry = entry_on(history, day) else continue
       if query.area is some(only) and only != entry.area.name { continue }
-      if entry.pressure is :off { continue }
+      if not @is_losing(entry, day) { continue }
 
-      places: [ModelPlace; 3] = [:plant, :area(entry.area), :trap(trap)]
-      if places.any(place => @shut_days.has((place, day))) { continue }
-
-      share = match entry.condition {
-        :failed_open => 1.0
-        :leaking => 0.25
-        else => continue
-      }
-
+      share = if entry.condition is :leaking { 0.25 } else { 1.0 }
       kg = 0.247 * F64(entry.size * entry.size) * (F64(entry.pressure.bar) + 1.013) * 24.0 * share
       grams = (kg * 1000.0).round().to_int() else panic("it's small")
       price = try @price_on(day)
@@ -247,6 +262,7 @@ fn is_accepted(edit books: Ledger, change: Change) -> Bool {
 
 // Bills to `day`, or if that's too early, to the first day that's allowed. The bills then have to
 // add up to each day's loss in the areas that were billed, once, and be as they were in the others.
+// No trap-day may be charged to two areas at once.
 fn bill_both(edit books: Ledger, edit model: Model, day: Int, area: Label?) {
   areas = Label.all.filter(other => area is none or area == other)
   others = Label.all.filter(other => not areas.has(other))
@@ -258,14 +274,26 @@ fn bill_both(edit books: Ledger, edit model: Model, day: Int, area: Label?) {
 
   period = Span.through(first_day, to)
   owed = model.report(Query { period, by: [:trap, :area], area: area?.name })
-  drawn = billing.next_bill(books, to, last_day, area?.name) catch NoPrice(_) {
-    expect owed is none
+  lost = model.days_lost(areas, to)
+  is_charged_elsewhere =
+    lost.any((trap_day, _) => model.charged_to.get(trap_day) is some(payer) and others.has(payer))
+
+  drawn = billing.next_bill(books, to, last_day, area?.name) catch e {
+    match e {
+      NoPrice(_) => expect owed is none
+      StillCharged(_) => expect is_charged_elsewhere and owed != billed(books, areas)
+      else => panic("the date is allowed")
+    }
+
     return
   }
 
   before = billed(books, others)
   if books.apply(:issue(drawn)) is :changed {
+    expect not is_charged_elsewhere
     for covered in areas { model.billed_to[covered] = to }
+    model.charged_to.retain((_, payer) => others.has(payer))
+    for trap_day, payer in lost { model.charged_to[trap_day] = payer }
   }
 
   expect owed == billed(books, areas)
@@ -349,6 +377,27 @@ test "reports and bills match the model" (
   ] {
     expect report_of(books, query) == model.report(query)
   }
+}
+
+// One trap that's always failed, so that its days often move between areas that have been billed.
+type Move =
+  | survey(round: Label, ModelDay, area: Label)
+  | steam_off(Shutdown)
+  | bill(ModelDay, area: Label)
+
+type Moves = List<Move> where 8 <= it.size <= 30
+
+test "however a trap moves, no day is charged to two areas, and no other bill waits" (
+  moves: Moves,
+) {
+  steps = moves.map(move => match move {
+    :survey(round, day, area) =>
+      Step.put(round, [Entry { trap: :a, day, area, size: 1, pressure: :low, condition: :leaking }])
+    :steam_off(shutdown) => Step.steam_off(shutdown)
+    :bill(day, area) => Step.bill(day, area)
+  })
+
+  _ = play(History { opening_price: 1, steps })
 }
 
 test "corrected rounds give the totals that they give when loaded fresh" (history: History) {
