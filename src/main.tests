@@ -256,6 +256,106 @@ test "bills add up to the report, and a correction doesn't alter one that's issu
   })
 }
 
+test "areas are billed on their own days, and the plant's bill charges the rest" with scenarios {
+  with_ledger([], () => {
+    write_file(
+      "a.csv",
+      """
+        {header}B1,2025-03-01,Boiler house,3,7,failed_open
+        K1,2025-03-01,Kitchen,3,7,good
+        L1,2025-03-01,Laundry,3,7,leaking
+        L2,2025-03-11,Laundry,3,7,failed_open
+
+        """,
+    )
+    expect run_command("books load 2025 a.csv").stdout
+      == "loaded 2025: 4 entries, from 2025-03-01 to 2025-03-11\n"
+    expect output("price 2025-01-01 30") == "steam costs 30.00 a tonne from 2025-01-01\n"
+
+    expect output("bill --to 2025-03-31 --area Laundry")
+      == "issued bill 1, to 2025-03-31, for area Laundry\n"
+    expect output("bill --to 2025-03-20 --area 'Boiler house'")
+      == "issued bill 2, to 2025-03-20, for area Boiler house\n"
+    expect refusal("bill --to 2025-03-25") == "the bills already run to 2025-03-31"
+    expect output("bill --to 2025-04-10") == "issued bill 3, to 2025-04-10\n"
+    expect output("show-bill 3") == """
+      trap,area,trap_days,steam_kg,cost
+      B1,Boiler house,21,8977.710,269.43
+      L1,Laundry,10,1068.770,32.10
+      L2,Laundry,10,4275.100,128.30
+      total,,41,14321.580,429.83
+
+      """
+    expect output("bills") == """
+      bill,to,trap_days,steam_kg,cost,area
+      1,2025-03-31,52,12290.897,368.94,Laundry
+      2,2025-03-20,20,8550.200,256.60,Boiler house
+      3,2025-04-10,41,14321.580,429.83,
+
+      """
+  })
+}
+
+test "an area's bill with nothing on it isn't issued, and holds up no other" with scenarios {
+  with_ledger(two_failures, () => {
+    _ = output("steam-off --area South --from 2019-01-01")
+    expect output("bill --to 2019-03-31 --area South")
+      == "no change: there's nothing left to bill to 2019-03-31, for area South\n"
+    expect output("bill --to 2019-01-31") == "issued bill 1, to 2019-01-31\n"
+  })
+}
+
+test "an area can be billed while a round or a bill has it" with scenarios {
+  with_ledger(two_failures, () => {
+    _ = output(each("bill --to 2019-01-31", "bill --to 2019-01-31 --area North"))
+    for command in [
+      "load third correction.csv",
+      "steam-off --area East --from 2019-05-01",
+      "withdraw first",
+      "withdraw second",
+      "withdraw third",
+    ] {
+      _ = output(command)
+    }
+
+    for name in ["East", "north", "T1"] {
+      expect refusal("bill --to 2019-01-31 --area {name}") == "no round or bill has area {name}"
+    }
+
+    expect output("bill --to 2019-01-31 --area North")
+      == "issued bill 2, to 2019-01-31, for area North\n"
+    expect output("show-bill 2") == """
+      trap,area,trap_days,steam_kg,cost
+      "T1","North","-16","-6840.160","-205.28"
+      "total","","-16","-6840.160","-205.28"
+
+      """
+    expect output("bill --to 2019-01-31 --area North").starts_with("no change")
+  })
+}
+
+test "a day that was billed to one area isn't billed to another until it's credited"
+    with scenarios {
+  with_ledger(two_failures, () => {
+    _ = output("bill --to 2019-01-31")
+    write_file("a.csv", second_round.replace("North", "East"))
+    _ = output("correct second a.csv")
+    expect refusal("bill --to 2019-02-28 --area East")
+      == "trap T1 would be billed twice: area North is charged for some of those days. "
+        + "First bill that area to 2019-01-31 or later, or the whole plant"
+
+    _ = output("bill --to 2019-01-31 --area North")
+    _ = output("bill --to 2019-02-28 --area East")
+    expect output("bills") == """
+      bill,to,trap_days,steam_kg,cost,area
+      1,2019-01-31,31,8443.315,253.43,
+      "2","2019-01-31","-16","-6840.160","-205.28","North"
+      3,2019-02-28,44,18810.440,564.52,East
+
+      """
+  })
+}
+
 const shutdowns_header = "place,name,first_day,last_day\n"
 
 test "a heating trap isn't billed for the summer" with scenarios {
@@ -979,6 +1079,18 @@ test "a ledger from before there were counts is read, and gets one" with scenari
       2,2019-02-01,1,427.510,12.83,
 
       """
+  })
+}
+
+test "a bill from before there were areas' bills is the whole plant's" with scenarios {
+  with_ledger([], () => {
+    write_file("books/changes.0", old_log)
+    write_file("books/changes.1", "\n{"-".repeat(62)}\n")
+    expect refusal("bill --to 2019-01-30 --area North") == "the bills already run to 2019-01-31"
+
+    write_file("a.csv", "{header}T1,2019-02-01,East,3,7,failed_open\n")
+    _ = output("correct second a.csv")
+    expect refusal("bill --to 2019-01-31 --area East").starts_with("trap T1 would be billed twice")
   })
 }
 

@@ -29,7 +29,7 @@ pub type Command =
   | shutdowns                             // list the shutdowns
   | losses(Period)                        // list each run of days on which a trap lost steam
   | report(Report)                        // total the lost steam and its cost, billed or not
-  | bill(BillOptions)                     // charge for all the loss that hasn't been billed yet
+  | bill(BillOptions)                     // charge for the loss that hasn't been billed yet
   | bills                                 // list the bills
   | show_bill(number: Int)                // print a bill's charges
 
@@ -84,10 +84,11 @@ pub Report is cli.Cli {
 }
 
 pub data BillOptions {
-  to: Date,  // the last day to charge for
+  to: Date,     // the last day to charge for
+  area: Name?,  // only this area, if not the whole plant
 }
 
-pub BillOptions is cli.Cli { to as "--to DATE" }
+pub BillOptions is cli.Cli { to as "--to DATE", area as "--area NAME" }
 
 pub fn span(from: Date?, to: Date) -> Span {
   Span.through(from?.day_number() else calendar_start, to.day_number())

@@ -71,7 +71,7 @@ fn carry_out(folder: Path, command: Command) -> Text {
     :losses(period) =>
       tables.loss_list(losses.losses(store.read(folder), span(period.from, period.to)))
     :report(asked) => total_losses(store.read(folder), asked)
-    :bill(options) => issue_bill(folder, options.to)
+    :bill(options) => issue_bill(folder, options.to, options.area)
     :bills => tables.bills(store.read(folder))
     :show_bill(number) => show_bill(store.read(folder), number)
   }
@@ -154,16 +154,18 @@ fn confirm(outcome: Outcome, done: Str) -> Text {
   }
 }
 
-fn issue_bill(folder: Path, to: Date) -> Text {
-  // A bill is drawn up for the date that was asked for, and goes unaltered into the same ledger.
+fn issue_bill(folder: Path, to: Date, area: Name?) -> Text {
+  // A bill is drawn up for the date and the area that were asked for, and goes unaltered into the
+  // same ledger.
   claim if succeeds {
     after billing.next_bill returned _ { Ledger.apply returned _ }
   }
 
   claim if succeeds { billing.next_bill returned _ }
   claim before Ledger.apply(books, change) {
-    every billing.next_bill(billed, last_day, _) returned drawn {
+    every billing.next_bill(billed, last_day, _, scope) returned drawn {
       last_day == to.day_number()
+        and scope == area
         and identical(books, billed)
         and change is :issue(issued)
         and identical(issued, drawn)
@@ -173,14 +175,26 @@ fn issue_bill(folder: Path, to: Date) -> Text {
   today = utc_today()
   var number = 0
   outcome = store.change(folder, ledger => {
+    // A mistyped name would otherwise look like an area that owes nothing.
+    if area is some(name) and not is_billable(ledger, name) {
+      fail Failure.refused("no round or bill has area {name}")
+    }
+
     number = ledger.bills.size + 1
-    :issue(billing.next_bill(ledger, to.day_number(), today))
+    :issue(billing.next_bill(ledger, to.day_number(), today, area))
   })
 
+  ending = if area is some(name) { ", for area {name}" } else { "" }
   match outcome {
-    :changed => "issued bill {number}, to {to}\n"
-    :already_so => "no change: there's nothing left to bill to {to}\n"
+    :changed => "issued bill {number}, to {to}{ending}\n"
+    :already_so => "no change: there's nothing left to bill to {to}{ending}\n"
   }
+}
+
+// An area whose entries have all been removed may still be due a credit.
+fn is_billable(ledger: Ledger, area: Name) -> Bool {
+  is_surveyed(ledger, :area(area))
+    or ledger.bills.any(issued => issued.charges.any((account, _) => account.area == area))
 }
 
 fn show_bill(ledger: Ledger, number: Int) -> Text {
