@@ -17,6 +17,8 @@ const second_round =
 const correction =
   "{header}T1,2019-02-11,North,3.000,7.00,leaking\nT3,2019-02-11,East,5.000,2.00,failed_open\n"
 
+const moved_entry = "{header}T1,2019-02-01,East,3.000,7.00,failed_open\n"
+
 const faulty_round = "{second_round}T1,2019-02-03,North,3.000,7.00,good\n"
 
 // Runs a test on a machine that has these files, after the commands in `setup`.
@@ -28,6 +30,7 @@ fn with_ledger(setup: [Str], scene: fn()) {
       ("first.csv", first_round),
       ("second.csv", second_round),
       ("correction.csv", correction),
+      ("moved.csv", moved_entry),
       ("faulty.csv", faulty_round),
     ],
     () => {
@@ -338,8 +341,7 @@ test "a day that was billed to one area isn't billed to another until it's credi
     with scenarios {
   with_ledger(two_failures, () => {
     _ = output("bill --to 2019-01-31")
-    write_file("a.csv", second_round.replace("North", "East"))
-    _ = output("correct second a.csv")
+    _ = output("correct second moved.csv")
     expect refusal("bill --to 2019-02-28 --area East")
       == "trap T1 would be billed twice: area North is charged for some of those days. "
         + "First bill that area to 2019-01-31 or later, or the whole plant"
@@ -909,6 +911,12 @@ test "after a crash, billing again doesn't charge twice" with scenarios {
   ]))
 }
 
+test "after a crash, billing an area again doesn't charge twice" with scenarios {
+  with_ledger(two_failures, () => {
+    check_all_or_nothing("books bill --to 2019-03-31 --area North", reads: ["books bills"])
+  })
+}
+
 test "after a crash, a correction is wholly made or absent" with scenarios {
   with_ledger(["load second second.csv"], () => {
     check_all_or_nothing("books correct second correction.csv", reads: ["books show second"])
@@ -1088,8 +1096,7 @@ test "a bill from before there were areas' bills is the whole plant's" with scen
     write_file("books/changes.1", "\n{"-".repeat(62)}\n")
     expect refusal("bill --to 2019-01-30 --area North") == "the bills already run to 2019-01-31"
 
-    write_file("a.csv", "{header}T1,2019-02-01,East,3,7,failed_open\n")
-    _ = output("correct second a.csv")
+    _ = output("correct second moved.csv")
     expect refusal("bill --to 2019-01-31 --area East").starts_with("trap T1 would be billed twice")
   })
 }
@@ -1152,6 +1159,28 @@ test "a change to the shutdowns takes turns with another command" with scenarios
   (first, second) = each((one, other), (other, one))
   with_ledger(setup, () => {
     check_concurrent("books {first}", "books {second}", reads: state_reads + ["books shutdowns"])
+  })
+}
+
+test "an area's bill takes turns with another bill" with scenarios {
+  set_time_limit(5m)
+  setup: List<Str> = [
+    "load second second.csv",
+    "price 2019-01-01 30",
+    "bill --to 2019-02-10",
+    "correct second moved.csv",
+  ]
+
+  // T1's days have moved to East, whose bill has to wait for North's credit.
+  (one, other) = each(
+    ("--to 2019-03-31 --area South", "--to 2019-03-31 --area South"),
+    ("--to 2019-03-31 --area South", "--to 2019-02-28"),
+    ("--to 2019-03-31 --area East", "--to 2019-02-28 --area North"),
+  )
+
+  (first, second) = each((one, other), (other, one))
+  with_ledger(setup, () => {
+    check_concurrent("books bill {first}", "books bill {second}", reads: ["books bills"])
   })
 }
 

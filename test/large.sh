@@ -1,6 +1,6 @@
 #!/bin/sh
 # A large site: 10,000 traps, surveyed twice a year for 15 years, with a new price and some
-# shutdowns each year.
+# shutdowns each year. Two areas close their books on days of their own.
 set -eu
 
 for year in $(seq 2005 2019); do
@@ -24,12 +24,29 @@ for year in $(seq 2005 2019); do
   "$PROGRAM" books steam-off --area "Area 1" --from "$year-05-01" --to "$year-09-30" > /dev/null
   "$PROGRAM" books steam-off --trap "T$year" --from "$((year - 1))-06-01" > /dev/null
 
+  "$PROGRAM" books bill --to "$year-10-31" --area "Area 1" > /dev/null
+  "$PROGRAM" books bill --to "$year-06-30" --area "Area 2" > /dev/null
+
   # Each year's spring round finds onsets in the year that was billed before.
   "$PROGRAM" books bill --to "$year-12-31" > /dev/null
 done
 
 "$PROGRAM" books correct 2010-03 round.csv > /dev/null
 "$PROGRAM" books steam-on --area "Area 1" --from 2008-07-01 --to 2012-06-30 > /dev/null
+
+# After its own bill, an area's lines on all the bills have to agree with its report.
+"$PROGRAM" books bill --to 2019-12-31 --area "Area 1" > /dev/null
+billed=$(for number in $("$PROGRAM" books bills | tr -d '"' | sed '1d; s/,.*//'); do
+  "$PROGRAM" books show-bill "$number"
+done | tr -d '".' | awk -F, '
+  $2 == "Area 1" { days += $3; grams += $4; cents += $5 }
+  END { printf "total,%.0f,%.0f,%.0f", days, grams, cents }')
+reported=$("$PROGRAM" books report --to 2019-12-31 --area "Area 1" | tail -n 1 | tr -d .)
+if [ "$reported" != "$billed" ]; then
+  echo "Area 1's report has $reported, but the bills have $billed"
+  exit 1
+fi
+
 "$PROGRAM" books bill --to 2019-12-31 > /dev/null
 
 # The bills and each kind of report have to agree on the trap-days, grams and cents.
