@@ -5,9 +5,9 @@ part proofs/billing
 
 import ./bill { Account, Amounts, Bill, amount, charged, covers, unbilled }
 import ./days { Day, Span, calendar_start }
-import ./ledger { Ledger }
+import ./ledger { Change, Ledger }
 import ./losses { Loss, covering, is_true_loss, losing }
-import ./moved_days { StillCharged }
+import ./moved_days { StillCharged, is_charged, would_charge_twice }
 import ./prices { NoPrice, price_on }
 import ./shutdowns { Place }
 import ./steam { daily_grams }
@@ -40,11 +40,20 @@ pub fn next_bill(ledger: Ledger, last_day: Day, today: Day, area: Name? = none) 
     every account, _ in result.charges { account.area == only }
   }
 
-  // It's refused for a wrong date or one of its days of loss with no price, and for nothing else.
+  // It's refused for a wrong date, for one of its days of loss with no price, or because it would
+  // charge for a day that another area is charged for, and for nothing else.
   claim succeeds
     == (last_day <= today
       and is_in_order(ledger.bills, area, last_day)
-      and is_priced(ledger, area, last_day))
+      and is_priced(ledger, area, last_day)
+      and (area is not some(only)
+        or is_settled(ledger, only, last_day)
+        or not would_charge_twice(ledger, only, last_day)))
+
+  // A refusal gives the latest of the dates that are in the way.
+  claim if fails BadBillDate.before_last_bill(latest) {
+    is_in_order(ledger.bills, area, latest) and not is_in_order(ledger.bills, area, latest - 1)
+  }
 
   // A bill can't be taken back, so a mistyped year would hold up every later one.
   if last_day > today { fail BadBillDate.in_future }
@@ -56,6 +65,22 @@ pub fn next_bill(ledger: Ledger, last_day: Day, today: Day, area: Name? = none) 
 
   var charges = unbilled(owed_through(ledger, area, last_day), ledger.bills)
   charges.retain((account, _) => covers(area, account.area))
+  prove every account, _ in charges {
+    amount(charges, account, :trap_days) != 0
+      or amount(charges, account, :grams) != 0
+      or amount(charges, account, :cents) != 0
+  }
+
+  prove every account: Account {
+    every measure: Measure {
+      if covers(area, account.area) {
+        charged(ledger.bills, account, measure) + amount(charges, account, measure)
+          == owed(ledger, account, last_day, measure)
+      }
+    }
+  }
+
+  prove area is not some(only) or is_settled(ledger, only, last_day) == charges.is_empty()
   if area is some(only) and not charges.is_empty() { moved_days.check(ledger, only, last_day) }
 
   Bill { last_day, charges, area }
@@ -130,10 +155,20 @@ spec fn owed_on(ledger: Ledger, account: Account, day: Int, measure: Measure) ->
 }
 
 // Whether each bill that's dated later is for one area, and this one is for another.
-spec fn is_in_order(bills: [Bill], area: Name?, last_day: Day) -> Bool {
+spec fn is_in_order(bills: [Bill], area: Name?, last_day: Int) -> Bool {
   every issued in bills {
     issued.last_day <= last_day
       or (area is some(one) and issued.area is some(other) and one != other)
+  }
+}
+
+// Whether an area has been charged just what it owes.
+spec fn is_settled(ledger: Ledger, area: Name, last_day: Day) -> Bool {
+  every account: Account {
+    every measure: Measure {
+      account.area != area
+        or charged(ledger.bills, account, measure) == owed(ledger, account, last_day, measure)
+    }
   }
 }
 
@@ -178,4 +213,36 @@ pub proof fn corrected_owes_as_fresh(
     losses.same_rounds_same_losses(corrected, fresh, account.trap, day)
     prices.same_prices_in_force(corrected.prices, fresh.prices, day)
   }
+}
+
+// Whether no trap-day is charged to two areas at once.
+spec fn is_charged_once(ledger: Ledger) -> Bool {
+  every one: Account {
+    every other: Account {
+      every day: Day {
+        if one.trap == other.trap
+            and is_charged(ledger, one, day)
+            and is_charged(ledger, other, day) {
+          one.area == other.area
+        }
+      }
+    }
+  }
+}
+
+// A new ledger has no trap-day that's charged to two areas, and no bill or other change makes one.
+// The two functions below are only here for their claims, since a lemma can't edit a ledger.
+pub proof fn nothing_is_charged_at_first() { claim is_charged_once(Ledger.new()) }
+
+pub fn no_bill_charges_twice(edit ledger: Ledger, last_day: Day, today: Day, area: Name?)
+    fails BadBillDate | NoPrice | StillCharged | ledger.Refusal {
+  claim if is_charged_once(old ledger) { is_charged_once(ledger) }
+
+  _ = ledger.apply(:issue(next_bill(ledger, last_day, today, area)))
+}
+
+pub fn no_change_charges_twice(edit ledger: Ledger, take change: Change) fails ledger.Refusal {
+  claim if old change is not :issue(_) and is_charged_once(old ledger) { is_charged_once(ledger) }
+
+  _ = ledger.apply(change)
 }

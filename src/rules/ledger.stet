@@ -104,6 +104,20 @@ pub fn Ledger.apply(edit self, take change: Change) -> Outcome fails Refusal {
     identical(@bills, old @bills)
   }
 
+  // It becomes the basis of each area that it covers, and nothing else alters a basis.
+  claim every area: Name {
+    if old change is :issue(bill)
+        and not bill.charges.is_empty()
+        and (bill.area else area) == area {
+      @basis(area) is some(basis)
+        and basis.last_day == bill.last_day
+        and identical(basis.ledger.rounds, @rounds)
+        and identical(basis.ledger.shutdowns, @shutdowns)
+    } else {
+      identical(@basis(area), (old self).basis(area))
+    }
+  }
+
   match take change {
     :load(round, entries) => @load(round, entries)
     :correct(round, entries) => @correct(round, entries)

@@ -66,9 +66,29 @@ pub fn losses(ledger: Ledger, period: Span) -> List<Loss> {
 
 // Returns one trap's losses in a period, without reading the other traps' entries.
 pub fn trap_losses(ledger: Ledger, trap: Name, period: Span) -> List<Loss> {
+  claim every other: Name {
+    every day: Int {
+      covering(result, other, day)
+        == Int(other == trap and period.has(day) and losing(ledger, trap, day) is not none)
+    }
+  }
+
+  claim every loss in result { is_true_loss(ledger, period, loss) }
+
   var found = List<Loss>()
   surveys = ledger.rounds.keys().sorted().filter_map(round => ledger.rounds[round].get(trap))
-  for finding in timeline.findings(surveys, period) {
+  prove identical(surveys[..], surveys_of(ledger, trap))
+  findings = timeline.findings(surveys, period)
+  for at, finding in findings {
+    invariant every loss in found { is_true_loss(ledger, period, loss) }
+    invariant every other: Name {
+      every day: Int {
+        is_lost = other == trap and losing(ledger, trap, day) is not none
+        covering(found, other, day)
+          == if is_lost { findings[..at].count(each => each.days.has(day)) } else { 0 }
+      }
+    }
+
     add_losses(edit found, ledger, period, trap, finding)
   }
 
