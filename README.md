@@ -61,6 +61,13 @@ H1,Heating,15,6412.650,192.45
 T1,Boiler house,30,12825.300,384.90
 T2,Laundry,30,4551.930,136.50
 total,,75,23789.880,713.85
+$ trap-ledger plant bill --to 2026-05-15 --area Laundry
+issued bill 3, to 2026-05-15, for area Laundry
+$ trap-ledger plant bills
+bill,to,trap_days,steam_kg,cost,area
+1,2026-03-31,609,201612.663,6049.83,
+2,2026-04-30,75,23789.880,713.85,
+3,2026-05-15,15,2275.965,68.25,Laundry
 ```
 
 | Command | What it does |
@@ -73,7 +80,7 @@ total,,75,23789.880,713.85
 | `steam-on PLACE --from DATE [--to DATE]` | Takes those days out of that place's shutdowns, and no other place's. So it can end, shorten, split or undo one. |
 | `losses [--from DATE] --to DATE` | Lists each run of days on which a trap lost steam. Both dates are included. |
 | `report [--from DATE] --to DATE` | Totals the loss, billed or not, `--by` any of `trap`, `area`, `month`, `quarter` and `year`. `--trap` and `--area` narrow it. It records nothing. |
-| `bill --to DATE` | Charges for all the loss to that day that no earlier bill has. If a correction or a shutdown has changed what was billed, it charges or credits the difference. |
+| `bill --to DATE [--area NAME]` | Charges for all the loss to that day that no earlier bill has, in the whole plant or in one area. If a correction or a shutdown has changed what was billed, it charges or credits the difference. |
 | `rounds`, `show ROUND`, `prices`, `shutdowns`, `bills`, `show-bill NUMBER` | Print what the ledger holds, as CSV. |
 
 A new tag, area or round name is refused if it differs from another only in capitals, spacing or
@@ -88,6 +95,15 @@ never moves an onset or ends a failure, so the loss resumes when the steam is ba
 forgotten could hide a failure for years. So `load` and `correct` print `steam is off: TAG` for each
 entry that's failed open or leaking, above 0 bar, on a day when its steam is recorded as off.
 
+An area's bill leaves the other areas' charges and credits for a later bill, and needs prices only
+for its own days of loss. It may be dated before another area's bill, but not before one of its own or
+the whole plant's. A bill for the whole plant can't be dated before any other. All bills share one run
+of numbers, and `bills` gives each one's area, which is empty for the whole plant.
+
+A correction or a new round can move days that have been billed from one area to another. So that
+they aren't billed twice, the new area's bill is refused until the old area has its credit. Bill the
+old area again, to the same date if you like, or bill the whole plant, which settles both.
+
 It exits with 1 if it refuses a command, 2 for a wrong command line, 3 if the ledger's files can't be
 read or written or are damaged, and 4 if its output was lost. After a crash or a 3, run the command
 again: no change is made twice.
@@ -97,14 +113,15 @@ many changes the log has to hold, so a copy that was cut short is refused. If th
 you can accept the loss by writing a lower number there, as in `echo 0 > plant/changes.count`. Any
 bills that were lost will then be charged again. That only works for a log that has lost its end. One
 that's damaged elsewhere has to be restored from a backup. A version from before there were
-shutdowns can't open a ledger that has ever had one.
+shutdowns can't open a ledger that has ever had one. Nor can a version from before `bill --area` open
+one in which this version has issued any bill, even for the whole plant.
 
 Every command reads the whole ledger. With 10,000 traps and 30 rounds, each takes under a second.
 
 ## The layers
 src/rules has the billing rules, which use no files and import no other layer: start at
-timeline.stet, steam.stet, shutdowns.stet and billing.stet. src/storage keeps the log, and
-src/command drives them both.
+timeline.stet, steam.stet, shutdowns.stet, billing.stet and moved_days.stet. src/storage keeps the
+log, and src/command drives them both.
 
 ## What's proved
 These are about the ledger or the round that a command has read, and the values that the rules work
@@ -121,11 +138,16 @@ would stop the command, and isn't ruled out. They take each tag to be a differen
 - Each day of a period on which a trap lost steam is in exactly one listed loss, and no other day is.
 - Each day costs the price that was last set on or before it, to the nearest cent.
 - A new bill and the ledger's earlier ones add up to exactly what's owed, in days, steam and money,
-  for each trap and area. What's owed is each day's loss up to the bill's date, counted once, from
-  the ledger's rounds, prices and shutdowns. A bill is refused if its date is in the future or before
-  the last bill's, or if a day of loss has no price, and the rules refuse it for nothing else. The
-  `bill` command gives that bill, unaltered, to the ledger that it was drawn from. Which day it takes
-  for today is only tested.
+  for each trap and area that it covers. What's owed is each day's loss up to the bill's date, counted
+  once, from the ledger's rounds, prices and shutdowns. An area's bill has no line for another area.
+  The `bill` command gives that bill, unaltered, to the ledger that it was drawn from.
+- No trap-day is ever charged to two areas at once. An area counts as charged for the days that it
+  was losing when its latest bill, or the plant's, was issued, up to that bill's date.
+- A bill is refused if its date is in the future, or if one of its days of loss has no price. It's
+  refused if it's dated before a bill that shares an area with it, and the latest such date is given.
+  An area's bill that isn't empty is refused if another area is charged for one of its days. The
+  rules refuse a bill for nothing else. Which day is taken for today, that `--area` needs a name that
+  a round or a bill has, and which trap and area a refusal names, are only tested.
 - A report's rows add up to each day of the losses that were asked about, however they're grouped.
   It's refused if one of those days has no price. Which row a day goes in is only tested.
 - Each change does just what the table above says to the entries, the rounds, the prices and the
