@@ -124,9 +124,10 @@ timeline.stet, steam.stet, shutdowns.stet, billing.stet and moved_days.stet. src
 log, and src/command drives them both.
 
 ## What's proved
-These are about the ledger or the round that a command has read, and the values that the rules work
-out from it. They stop short of the command line, the printed CSV and the disk. A sum that overflowed
-would stop the command, and isn't ruled out. They take each tag to be a different trap.
+The proofs start once a command has read the ledger and its file, and stop before anything is printed.
+So it isn't proved that every row of a file is read, or that the command line, today's date or the
+disk is read rightly. They take each spelling of a tag or an area to be a different one, so a trap
+with two tags can be billed twice. A sum that overflowed would stop the command, and isn't ruled out.
 
 - An onset is midway between two surveys, on the earlier day if the gap is odd, and never before the
   first or after the second. After a good survey, a trap is failed from the next survey's onset and
@@ -143,27 +144,28 @@ would stop the command, and isn't ruled out. They take each tag to be a differen
   The `bill` command gives that bill, unaltered, to the ledger that it was drawn from.
 - No trap-day is ever charged to two areas at once. An area counts as charged for the days that it
   was losing when its latest bill, or the plant's, was issued, up to that bill's date.
-- A bill is refused if its date is in the future, or if one of its days of loss has no price. It's
-  refused if it's dated before a bill that shares an area with it, and the latest such date is given.
-  An area's bill that isn't empty is refused if another area is charged for one of its days. The
-  rules refuse a bill for nothing else. Which day is taken for today, that `--area` needs a name that
-  a round or a bill has, and which trap and area a refusal names, are only tested.
+- The check on `--area`'s name is only tested. Apart from that, a bill is refused just when:
+  - Its date is in the future.
+  - One of its days of loss has no price.
+  - It's dated before a bill that shares an area with it. The latest such date is given.
+  - It's an area's bill that isn't empty, and another area counts as charged for one of its days.
+    Which trap and area the refusal names is only tested. It isn't proved that billing that area or
+    the plant clears the refusal, and a bill that prints `no change` doesn't.
 - A report's rows add up to each day of the losses that were asked about, however they're grouped.
   It's refused if one of those days has no price. Which row a day goes in is only tested.
 - Each change does just what the table above says to the entries, the rounds, the prices and the
-  shutdowns. The rules refuse one only if it names what isn't there, or loads over a round that
-  differs, and then nothing is altered. No change alters or removes an issued bill. That `steam-off`
-  needs a name that the ledger holds is only tested.
+  shutdowns. The checks on new names, and on the name given to `steam-off`, are only tested. Apart
+  from those, a change is refused just when it corrects a round or removes something that isn't there,
+  or loads over a round that differs. Nothing is then altered.
+- No change alters or removes an issued bill.
 - One place's shutdowns are kept in order, and no two of them overlap or touch.
 - Two ledgers that hold the same rounds, prices and shutdowns lose steam on the same days and owe the
   same, whatever corrections led there. That their reports have the same rows is only tested.
-- A file that's read as a round has no survey later than the day after today. Which day is taken for
-  today, and that a sound file is accepted, are only tested.
-- The new traps that are found for a load are just those in its file that no round has. Their order,
-  and when they're printed, are only tested.
-- The traps that are found for `steam is off` are just those whose entry in the file is failed open
-  or leaking, above 0 bar, on a day when its steam is off. Their order, and when they're printed, are
-  only tested too.
+- A file that's accepted as a round has no survey later than tomorrow. That a sound file is accepted
+  is only tested.
+- The traps that are found for `new trap` are just those in the file that no round has. Those for
+  `steam is off` are just those that are failed open or leaking, above 0 bar, on a day when their steam
+  is off. The order of both lists, and when they're printed, are only tested.
 - A change is at most one record of the log, which reads back as the change that the ledger accepted.
   Storage calls it made only once the log has confirmed it and changes.count has been saved. The
   number that's saved there is only tested.
@@ -185,7 +187,9 @@ would stop the command, and isn't ruled out. They take each tag to be a differen
 - That a log that's cut short or has a byte changed is refused, unless no change is affected, and so
   is a copy that lacks files that it needs. Its files are then left as they were.
 - That hidden characters or other capitals don't make one trap or area into two, even while only a
-  shutdown has its name, and that stray quotes in a file don't lose a row.
+  shutdown has its name. A space that's put in or left out still does: see [REVIEWS.md](REVIEWS.md).
 - That empty rows and ignored columns don't change what's loaded, and that no other row is skipped.
+- That stray quotes in one column don't lose a row. In several columns they can, as REVIEWS.md shows,
+  so check the number of entries that `load` and `correct` print.
 - That commands which run at once act as if they took turns.
 - Reading and writing CSV, the totals that are printed, the command line and the exit codes.
