@@ -70,3 +70,58 @@ Each of these follows README.md and NOTES.md, and could still hurt.
 3. **Two areas that swap billed traps can't be billed alone** (NOTES.md's open question). Each refusal
    says to bill the other area first, which is refused in turn. The plant's bill clears it, but also
    closes every other area's books to that date.
+
+## 2027-01-07, of 9e2a793
+A second review of the same code, so the bugs above still stand. I found one more, and again no fault
+in a bill's sums. I tried these on the built program:
+- Real I/O errors and a full disk at each file call of a `bill`, closed or full output, a folder or a
+  log replaced during a `bill`, readers during 50 loads, and `load` piped into `strike`. No change that
+  was reported made was lost, and no bill was issued twice.
+- A log that had been through a crash, cut or changed at each byte, and README.md's way of accepting
+  the loss. Also a ledger inside another, other files with the log's names, and changed permissions.
+- Ledgers from two earlier builds, one from before changes.count, and this build's in four earlier ones.
+- 2,500 generated spreadsheet files, with notes of several lines and names that look like formulas.
+  All loaded whole, and `show` read back the same. Also odd command lines, headers and time zones.
+- Five years of daily use with 10,000 traps: 270 rounds, 1,200 bills, and weekly prices, corrections
+  and shutdowns. Each command took under a second, and the bills added up to the report.
+
+### Bugs
+**1. README.md's way to rescue a log that has lost its end fails once the ledger has had some use.**
+Here a.csv has the header and `T1,2025-03-01,Laundry,3,7,failed_open`.
+
+```sh
+trap-ledger plant load a a.csv
+for i in $(seq 0 59); do trap-ledger plant price $(date -d "2025-01-01 +$i days" +%F) 30; done
+truncate -s 1500 plant/changes.1    # The larger of the log's two files, which uses 2,074 bytes.
+echo 0 > plant/changes.count
+trap-ledger plant rounds
+```
+
+It should list round a, and keep the 40 or so prices before the cut. README.md says that a lower count
+accepts the loss "for a log that has lost its end", and this log has no other damage. The program
+exits with 3 and prints `the journal is damaged`, and so does `price`. With no other copy, the whole
+ledger is out of reach. With `seq 0 56`, the same cut of changes.0, then the larger file, is rescued.
+
+It needs no crash, and isn't rare: the five-year ledger's log of 7.9 MB couldn't be rescued from any of
+six cuts, even at 7.8 MB. It also happens after an earlier rescue, and after a `bill` that was killed
+and run again, when losing the log's last byte was enough. The damage is never taken for a sound ledger.
+
+### For the owner to decide
+Each of these follows README.md and NOTES.md, and could still hurt. Steam costs 30 from 2025-01-01, and
+in the first three, round a is `H1,2025-03-01,Heating,3,7,failed_open`.
+1. **A survey at 0 bar during a shutdown hides a known failure after the steam is back.** Shut Heating
+   down from 2025-05-01 to 2025-09-30. H1 then owes 2335.06 from 2025-10-01 to 2026-03-31. Load
+   `H1,2025-07-01,Heating,3,0,failed_open`, which is what the gauge read, and it owes nothing for those
+   days. There's no `steam is off` notice at 0 bar. Should there be one, for a trap that had failed?
+2. **`steam-on` without `--to` also removes the place's later shutdowns, and doesn't list them.** Record
+   Heating's shutdowns from May to September of 2025 and of 2026. To end the first one early, run
+   `steam-on --area Heating --from 2025-09-20`, in the form that README.md's example has. It prints
+   `removed the shutdown of area Heating from 2025-09-20`, and summer 2026 now costs 1962.99.
+3. **A file that's loaded under two names can cancel a correction.** Load round a again as `a-copy`,
+   which gets no notice, and then correct H1's orifice in a to 2 mm. It prints `corrected a`, but the
+   bill to 2025-03-31 is still 397.73, in place of 176.70, as the copy wins the tie. Should `load` and
+   `correct` say when another round has the same trap on the same day?
+4. **A ditto mark in the area column, as a spreadsheet saves it, becomes an area.** Load
+   `T1,2025-03-01,Laundry,3,7,good` and `T2,2025-03-01,"""",3,7,failed_open`. T2's 397.73 to 2025-03-31
+   goes to an area named `"`, and Laundry has nothing to bill. Listing new areas, as the first review
+   asked, would show it.
