@@ -73,6 +73,31 @@ test "a stray quote in the header doesn't swallow the first row" {
   }
 }
 
+fn runs_on(line: Int) -> Text {
+  "line {line}: a quote runs on into another row, so close it or double it"
+}
+
+test "ditto marks in several columns don't swallow a row" {
+  text = """
+    {header.trim()},make,model,by
+    T1,2025-03-01,Laundry,3,7,good,Spirax,TD42,AB
+    T2,2025-03-01,Laundry,3,7,good,Gestra,",CD
+    T3,2025-03-01,Laundry,3,7,failed_open,",","
+
+    """
+  expect parse_any_day(text) fails BadRound { problem: runs_on(3) }
+}
+
+test "ditto marks in short rows don't swallow a row" {
+  text = """
+    {header.trim()},make,model
+    T1,2025-03-01,Laundry,3,7,good,"
+    T2,2025-03-01,Laundry,3,7,failed_open,",
+
+    """
+  expect parse_any_day(text) fails BadRound { problem: runs_on(2) }
+}
+
 // What may be in a column of notes, as it's written in the file.
 table Note  | cell: Str                     | is_sound: Bool {
   empty     | ""                            | true
