@@ -139,6 +139,97 @@ test "whatever its notes are, a file is refused or gives every row" (
   expect entries == parse_any_day(plain)
 }
 
+// The header, with ignored columns at these places, and `after` more of them at its end.
+fn header_with(places: [Column], after: Int) -> Text {
+  var line = Text(header.trim())
+  for column in places { line = with_cell(line, column, "note") }
+  "{line}{",note".repeat(after)}\n"
+}
+
+type Places = List<Column> where it.size <= 2
+type LastCells = List<Note> where it.size <= 3
+
+// What a row has in the ignored columns that are among the needed ones, and in those after them.
+type NotedRow { among: [Note; 2], after: LastCells }
+
+test "wherever its quotes are and however short its rows, a file is refused or gives every row" (
+  rows: [NotedRow; 3],
+  places: Places,
+) {
+  var noted = List<Text>(), plain = List<Text>()
+  for at, row in rows {
+    var line = "T{at},2025-02-0{at + 1},A,3,7,leaking"
+    plain.push("{line}\n")
+
+    // A note may have commas, so the cells are found while each is still a placeholder.
+    for index, column in places { line = with_cell(line, column, "<{index}>") }
+    for index, note in row.among { line = line.replace("<{index}>", note.cell) }
+    noted.push("{line}{row.after.map(note => ",{note.cell}").join("")}\n")
+  }
+
+  // Rows that run together only pass for one under a header of just the right width.
+  for after in 0..=12 {
+    for count in 2..=3 {
+      entries = parse_any_day(header_with(places, after) + noted[..count].join("")) catch _ {
+        continue
+      }
+
+      expect entries == parse_any_day(header + plain[..count].join(""))
+    }
+  }
+}
+
+// A row's first `width` cells, of which those at `columns` are replaced by `mark`.
+fn marked_row(row: Str, width: Int, columns: [Int], mark: Note) -> Text {
+  var cells = row.split(',').map(cell => Text(cell))
+  for column in columns { cells[column] = mark.cell }
+  "{cells[..width].join(",")}\n"
+}
+
+test "stray quotes in any two columns are refused, with the line where the first opens" {
+  (opening, closing) = (each(Note.ditto, Note.opened), each(Note.ditto, Note.inches))
+  (first, second) = ("x,T1,2025-02-01,A,3,7,good,x,x", "x,T2,2025-02-01,A,3,7,leaking,x,x")
+  for opened_at in [0, 1, 2, 3, 4, 5, 7, 8] {
+    for closed_at in [0, 1, 2, 3, 4, 5, 7, 8] {
+      for after in 0..=10 {
+        rows = marked_row(first, max(opened_at + 1, 7), [opened_at], opening)
+          + marked_row(second, max(closed_at + 1, 7), [closed_at], closing)
+        expect parse_any_day(header_with([0], after) + rows) fails BadRound { problem: runs_on(2) }
+      }
+    }
+  }
+}
+
+test "a faulty row with ditto marks isn't swallowed either, wherever it stops" {
+  width = each(2..=8)
+  for choice in 1..1 << (width - 1) {
+    dittos = List.filled_by(width - 1, at => at + 1).filter(at => choice & (1 << (at - 1)) != 0)
+    rows = "T1,2025-02-01,A,3,7,good,\"\n"
+      + marked_row("T2,1/2/2025,A,3,7,Failed,x,x", width, dittos, :ditto)
+    for after in 1..=8 {
+      expect parse_any_day(header_with([], after) + rows) fails BadRound { problem: runs_on(2) }
+    }
+  }
+}
+
+test "an ordinary note of several lines loads, in any column of a sheet of any width" {
+  note = each(
+    "Loud, and hot.\nNeeds a ladder, a 2\"\" wrench and a gasket.",
+    "2024-03-01, leaking, AB\n2024-09-01, repaired, CD\n\nSee T2",
+    "Bring:\nladder,\nwrench,\ngloves, torch, gasket",
+    "ends with a line break\n",
+  )
+
+  row = "T1,2025-02-01,A,3,7,good"
+  for column in 0..=6 {
+    for after in [1, 2, 12] {
+      line = with_cell(row, column, "\"{note}\"") + ",2026-02-01".repeat(after)
+      expect parse_any_day("{header_with([column], after)}{line}\n")
+        == parse_any_day("{header}{row}\n")
+    }
+  }
+}
+
 // A row of a spreadsheet. One that's blank may be narrower or wider than the header.
 type SheetRow = entry | blank(List<Blank>) | stray(column: u8, Stray)
 
