@@ -92,8 +92,9 @@ The rest are smaller.
 - `load` and `correct` refuse a file that has a survey dated later than tomorrow in UTC, and give its
   line and date. They do so even if the ledger has that very entry, which still counts, and can be
   corrected or struck. Prices, shutdowns and reports may have future dates.
-- A quoted cell may have several lines. The file is refused if the first and last of them have enough
-  commas to be parts of two rows, as between two ditto marks.
+- In README.md's rule on quotes that join two rows, the header looks like a row too, by its heading
+  `orifice_mm`. A row that its notes split counts as one line, without the notes' middle lines. The
+  rule comes before any other check of those lines.
 - Loading a round again changes nothing if its entries are the same, and is refused if they differ.
 - Striking a round's last entry removes the round. Removing what isn't there is refused.
 - A report or a bill is refused if it covers a day of loss from before the first price. For an

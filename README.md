@@ -83,6 +83,12 @@ bill,to,trap_days,steam_kg,cost,area
 | `bill --to DATE [--area NAME]` | Charges for all the loss to that day that no earlier bill has, in the whole plant or in one area. If a correction or a shutdown has changed what was billed, it charges or credits the difference. |
 | `rounds`, `show ROUND`, `prices`, `shutdowns`, `bills`, `show-bill NUMBER` | Print what the ledger holds, as CSV. |
 
+A quoted cell, such as a note, may have several lines. But stray quotes, such as ditto marks, can make
+several rows pass for one. So **a file is refused if quotes join two lines that each look like a row,**
+and the message gives the line where the quote opens. A line looks like a row if it has as many commas
+as the header, or a condition and a number among its cells, or if its first quote is a ditto mark
+after a comma. Commas inside quotes count here. If a real note is refused, put it on one line.
+
 A new tag, area or round name is refused if it differs from another only in capitals, spacing or
 hidden characters. But ST-1 and ST1 are two traps, since no program can tell whether they're one, and
 so are tags with like letters from two alphabets. A repair that's loaded under one doesn't end the
@@ -189,7 +195,7 @@ with two tags can be billed twice. A sum that overflowed would stop the command,
 - That hidden characters or other capitals don't make one trap or area into two, even while only a
   shutdown has its name. A space that's put in or left out still does: see [REVIEWS.md](REVIEWS.md).
 - That empty rows and ignored columns don't change what's loaded, and that no other row is skipped.
-- That stray quotes in one column don't lose a row. In several columns they can, as REVIEWS.md shows,
-  so check the number of entries that `load` and `correct` print.
+- That stray quotes in any columns don't lose a row, even a short one, and that ordinary notes load.
+  A line so faulty that it doesn't look like a row can still pass for part of a note.
 - That commands which run at once act as if they took turns.
 - Reading and writing CSV, the totals that are printed, the command line and the exit codes.

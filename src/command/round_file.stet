@@ -68,15 +68,22 @@ fn each_row(text: Str, handle: fn(Row, Int) fails BadRound) {
     max_row_bytes: system.no_limit,
   })
 
-  for line in text.lines() {
+  lines = text.lines()
+  var row_start = 0
+  for at, line in lines {
     had_header = not reader.names.is_empty()
-    match reader.add_line(line) {
+    step = reader.add_line(line)
+
+    // This comes first, since any other fault in rows that have run together is due to the quote.
+    if not reader.is_mid_row() or at == lines.size - 1 {
+      check_is_one_row(lines[row_start..at + 1], row_start + 1, reader.names.size)
+      row_start = at + 1
+    }
+
+    match step {
       :need_input => if not had_header { check_header(reader.names, reader.line) }
       :row if is_empty_row(reader.row) => {}
-      :row => {
-        check_is_one_row(reader.row, reader.line)
-        handle(reader.decode<Row>(options), reader.line)
-      }
+      :row => handle(reader.decode<Row>(options), reader.line)
       :invalid(:wrong_cell_count) if is_empty_raw_row(reader.raw_lines()) => {}
       :invalid(kind) => fail invalid_row(reader, kind)
     }
@@ -87,7 +94,6 @@ fn each_row(text: Str, handle: fn(Row, Int) fails BadRound) {
 
 // Only the columns that are ignored may share a name.
 fn check_header(names: [Text], line: Int) {
-  check_is_one_row(names, line)
   for needed in csv.column_names<Row>() {
     if names.count(name => trimmed(name) == needed) > 1 {
       fail BadRound { problem: "two columns have the same name, {needed}, on line {line}" }
@@ -112,18 +118,47 @@ fn is_empty_row(cells: [Text]) -> Bool { cells.all(cell => trimmed(cell).is_empt
 // This is what `trim_cells` does.
 fn trimmed(cell: Str) -> Str { cell.trim_chars(ascii_set(" \t")) }
 
-// Two stray quotes in one column, such as ditto marks, make one cell of all that's between them. It
-// shows by beginning with the rest of one row, and ending with the start of another.
-fn check_is_one_row(cells: [Text], line: Int) {
-  for column, cell in cells {
-    (first_line, some(rest)) = cell.cut('\n') else continue
-    last_line = rest.cut_last('\n').1 else rest
-    if first_line.count(",") >= cells.size - 1 - column and last_line.count(",") >= column {
-      fail BadRound {
-        problem: "line {line}: a quote runs on into another row, so close it or double it",
-      }
+// Two stray quotes, such as ditto marks, make one cell of all that's between them. So of the lines
+// that were read as one row, only one may look like a row. The header has `width` columns.
+fn check_is_one_row(lines: [Str], first_line: Int, width: Int) {
+  if lines.size == 1 { return }
+
+  var has_row = false, opened_on = first_line, begun = ""
+  for at, line in lines {
+    // A real note may split a row, so the lines on which cells open and close are also put
+    // together.
+    is_edge = line.replace(`""`, "").has('"')
+    if is_edge {
+      begun = if begun.is_empty() { line } else { "{begun},{line}" }
     }
+
+    if looks_like_row(line, width) or (is_edge and looks_like_row(begun, width)) {
+      if has_row {
+        fail BadRound {
+          problem: "line {opened_on}: a quote runs on into another row, so close it or double it",
+        }
+      }
+
+      has_row = true
+      begun.clear()
+    }
+
+    if is_edge { opened_on = first_line + at }
   }
+}
+
+// Every sound row does, however short, and so does the header. It trusts no quote, and so takes
+// each comma to end a cell.
+fn looks_like_row(line: Str, width: Int) -> Bool {
+  cells = line.split(',').list()
+  words = cells.map(cell => cell.trim_chars(ascii_set(" \t\"")))
+  first_quoted = cells.find_where(cell => cell.has('"'))
+
+  is_full = cells.size >= width
+  has_findings = words.any(word => Condition.from_name(word) is not none)
+    and words.any(word => word.to_float() is not none)
+  has_ditto = first_quoted is some(at) and at > 0 and trimmed(cells[at]) == `"`
+  is_full or has_findings or has_ditto or words.has("orifice_mm")
 }
 
 // Writes a round in order of its traps, as `parse` reads it.

@@ -98,6 +98,44 @@ test "ditto marks in short rows don't swallow a row" {
   expect parse_any_day(text) fails BadRound { problem: runs_on(2) }
 }
 
+test "a stray quote after a note of several lines is refused with its own line" {
+  text = """
+    {header.trim()},note,by
+    T1,2025-03-01,Laundry,3,7,good,"Loud,
+    and hot","
+    T2,2025-03-01,Laundry,3,7,failed_open,,"
+
+    """
+  expect parse_any_day(text) fails BadRound { problem: runs_on(3) }
+}
+
+test "a stray quote is blamed for the row that it runs on into, whatever that has" {
+  later = each("A,3,7,good,", `"Dye, east",3,7,good,`, `A,3,7,Failed,pipe 2"`)
+  text = "{header.trim()},note\nT1,2025-03-01,A,3,7,good,\"see above\nT2,2025-03-01,{later}\n"
+  expect parse_any_day(text) fails BadRound { problem: runs_on(2) }
+}
+
+test "a row that a real note splits in two isn't swallowed, and doesn't swallow another" {
+  (first, second) =
+    each(("\"hot\nand wet\",\"see above", `x,"`), (`"see above,x`, "pipe 2\",\"hot\nand wet\""))
+
+  rows = "T1,2025-02-01,A,3,{first},7,good\nT2,2025-02-01,A,3,{second},7,leaking\n"
+  expect parse_any_day(header_with([4, 4], 0) + rows) fails BadRound { problem: runs_on(3) }
+}
+
+test "a row may have two notes of several lines" {
+  note = "\"Loud, and hot.\nNeeds a ladder, a wrench and a gasket.\""
+  expect parse_any_day("{header_with([], 2)}T1,2025-02-01,A,3,7,good,{note},{note}\n").size == 1
+}
+
+test "a heading may have several lines, unless one of them looks like a row" {
+  row = "T1,2025-02-01,A,3,7,good"
+  expect parse_any_day("\"Note\n(any text)\",{header}x,{row}\n").size == 1
+  expect parse_any_day("{header.trim()},\"note\n{row},\",a,b\n") fails BadRound {
+    problem: runs_on(1),
+  }
+}
+
 // What may be in a column of notes, as it's written in the file.
 table Note  | cell: Str                     | is_sound: Bool {
   empty     | ""                            | true
@@ -224,8 +262,14 @@ test "an ordinary note of several lines loads, in any column of a sheet of any w
   for column in 0..=6 {
     for after in [1, 2, 12] {
       line = with_cell(row, column, "\"{note}\"") + ",2026-02-01".repeat(after)
-      expect parse_any_day("{header_with([column], after)}{line}\n")
-        == parse_any_day("{header}{row}\n")
+      text = "{header_with([column], after)}{line}\n"
+
+      // Between the row's two numbers, this note leaves a condition and a number on two lines.
+      if column == 4 and note.contains("leaking") {
+        expect parse_any_day(text) fails BadRound { problem: runs_on(2) }
+      } else {
+        expect parse_any_day(text) == parse_any_day("{header}{row}\n")
+      }
     }
   }
 }
