@@ -730,6 +730,20 @@ test "a repair whose tag is in small letters isn't taken for another trap's" wit
   })
 }
 
+test "a tag or an area that has lost a space isn't taken for another" with scenarios {
+  with_ledger(["price 2025-01-01 30"], () => {
+    write_file("a.csv", "{header}ST 1,2025-03-01,Boiler house,3,7,failed_open\n")
+    write_file("tag.csv", "{header}ST1,2025-03-01,Boiler house,3,7,failed_open\n")
+    write_file("area.csv", "{header}ST 1,2025-11-01,Boilerhouse,3,7,failed_open\n")
+    _ = output("load spring a.csv")
+
+    expect refusal("correct spring tag.csv") == `trap "ST1" looks like "ST 1", but has other spaces`
+    expect refusal("load autumn area.csv")
+      == `area "Boilerhouse" looks like "Boiler house", but has other spaces`
+    expect output("report --to 2025-03-31").ends_with("total,31,13252.810,397.73\n")
+  })
+}
+
 test "a spreadsheet's files are loaded, and the slips in them leave no trace" with scenarios {
   with_ledger([], () => {
     write_file(
