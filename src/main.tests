@@ -835,6 +835,8 @@ type Disguise =
   | space_before(pick: u8)
   | space_after(pick: u8)
   | other_space(pick: u8)
+  | space_within(pick: u8, at: u8)
+  | no_space
   | invisible(pick: u8, at: u8)
   | separate_accent
 
@@ -845,13 +847,17 @@ fn disguised(name: Str, disguise: Disguise) -> Text {
     :space_before(pick) => "{spaces[Int(pick) % spaces.size]}{name}"
     :space_after(pick) => "{name}{spaces[Int(pick) % spaces.size]}"
     :other_space(pick) => name.replace(" ", "{spaces[Int(pick) % spaces.size]}")
-    :invisible(pick, at) => {
-      var chars = name.char_list()
-      chars.insert(Int(at) % (chars.size + 1), invisibles[Int(pick) % invisibles.size])
-      chars.map(c => "{c}").join("")
-    }
+    :space_within(pick, at) => with_char(name, at, spaces[Int(pick) % spaces.size])
+    :no_space => name.replace(" ", "")
+    :invisible(pick, at) => with_char(name, at, invisibles[Int(pick) % invisibles.size])
     :separate_accent => unicode.nfd(name)
   }
+}
+
+fn with_char(name: Str, at: u8, added: Char) -> Text {
+  var chars = name.char_list()
+  chars.insert(Int(at) % (chars.size + 1), added)
+  chars.map(c => "{c}").join("")
 }
 
 // How a second spelling reaches the ledger.

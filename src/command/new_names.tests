@@ -44,6 +44,33 @@ test "a name in other capitals is refused, with both spellings as they were type
   expect problem(["T1"], [old_name, new_name]) == refusal
 }
 
+table Gap  | text: Str {
+  nothing  | ""
+  space    | " "
+  doubled  | "  "
+  no_break | "\u{a0}"
+  wide     | "\u{3000}"
+  hidden   | " \u{200b}"
+}
+
+// The letters of one name, with an accent that's typed apart, and these gaps between them.
+fn spaced(gaps: [Gap; 4], is_capitals: Bool) -> Name {
+  name = "s{gaps[0].text}e{gaps[1].text}\u{301}{gaps[2].text}1{gaps[3].text}2"
+  if is_capitals { unicode.upper(name) } else { name }
+}
+
+test "however it's spaced, and in whichever capitals, a name has just one spelling" (
+  gaps: [[Gap; 4]; 2],
+  is_capitals: [Bool; 2],
+) {
+  (old_name, new_name) = (spaced(gaps[0], is_capitals[0]), spaced(gaps[1], is_capitals[1]))
+  if old_name == new_name { return }
+
+  expect problem([old_name], [new_name]) is not none
+  expect problem(["T1"], [old_name, new_name]) is not none
+  expect problem([old_name, new_name], [new_name, old_name]) is none
+}
+
 test "a ledger that already has odd names can go on using them" {
   traps: List<Name> = ["T1", "t1", "T1\u{a0}", "T\u{2028}2"]
   expect problem(traps, traps) is none
