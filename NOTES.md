@@ -63,10 +63,11 @@ The rest are smaller.
   one trap on one day are taken in the order of their rounds' names.
 - Names of traps, areas and rounds are one line of text, and a command needs their exact spelling.
 - A name that's new to the ledger is refused if it differs from another of its kind, in the ledger or
-  the same file, only in capital and small letters, spaces, invisible characters or how an accent was
-  typed. The message gives both. To change such a spelling, first remove the entries and the
-  shutdowns that have the old one. A new name is also refused if it's blank, or has a control
-  character or a mark that changes the direction of text.
+  the same file, only in capital and small letters, spaces that are put in, left out or of another
+  kind, invisible characters or how an accent was typed. So `1 12` is refused beside `11 2`. The
+  message gives both. To change such a spelling, first remove the entries and the shutdowns that have
+  the old one. A new name is also refused if it's blank, or has a control character or a mark that
+  changes the direction of text.
 - The ledger holds the name of a trap or an area while a round or a shutdown has it. A shutdown stays
   when its place's entries are removed, and applies if they come back.
 - A name that the ledger holds can always be used, even if it has another spelling of it too. Those

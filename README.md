@@ -89,11 +89,11 @@ and the message gives the line where the quote opens. A line looks like a row if
 as the header, or a condition and a number among its cells, or if its first quote is a ditto mark
 after a comma. Commas inside quotes count here. If a real note is refused, put it on one line.
 
-A new tag, area or round name is refused if it differs from another only in capitals, spacing or
-hidden characters. But ST-1 and ST1 are two traps, since no program can tell whether they're one, and
-so are tags with like letters from two alphabets. A repair that's loaded under one doesn't end the
-other's loss. So that you can see such a slip, `load` prints `new trap: TAG` for each trap that no
-round had until then, unless the ledger had no rounds.
+A new tag, area or round name is refused if it differs from another only in capitals, spaces or
+hidden characters, as ST1 does from ST 1. But ST-1 and ST1 are two traps, since no program can tell
+whether they're one, and so are tags with like letters from two alphabets. A repair that's loaded
+under one doesn't end the other's loss. So that you can see such a slip, `load` prints
+`new trap: TAG` for each trap that no round had until then, unless the ledger had no rounds.
 
 A trap's steam is off on a day if the plant, the trap, or the area to which that day's loss would be
 billed is shut down. Such a day isn't in `losses`, a report or a bill, and needs no price. A shutdown
@@ -192,8 +192,8 @@ with two tags can be billed twice. A sum that overflowed would stop the command,
   real kills too.
 - That a log that's cut short or has a byte changed is refused, unless no change is affected, and so
   is a copy that lacks files that it needs. Its files are then left as they were.
-- That hidden characters or other capitals don't make one trap or area into two, even while only a
-  shutdown has its name. A space that's put in or left out still does: see [REVIEWS.md](REVIEWS.md).
+- That hidden characters, other capitals or other spaces don't make one trap or area into two, even
+  while only a shutdown has its name.
 - That empty rows and ignored columns don't change what's loaded, and that no other row is skipped.
 - That stray quotes in any columns don't lose a row, even a short one, and that ordinary notes load.
   A line so faulty that it doesn't look like a row can still pass for part of a note.

@@ -59,7 +59,7 @@ pub fn check(ledger: Ledger, round: Name, entries: Round) fails BadName {
 }
 
 fn check_kind(kind: Str, known: Set<Name>, given: [Name]) fails BadName {
-  var by_look = Map.of(known.keys(), name => (without_case(look(name)), name))
+  var by_look = Map.of(known.keys(), name => (key(look(name)), name))
   for name in given {
     if known.has(name) { continue }
 
@@ -68,7 +68,7 @@ fn check_kind(kind: Str, known: Set<Name>, given: [Name]) fails BadName {
       fail BadName { problem: "{kind} {spell(name)} must be one line of visible text" }
     }
 
-    other = by_look.get_or_insert(without_case(seen), name)
+    other = by_look.get_or_insert(key(seen), name)
     if other != name { fail BadName { problem: "{kind} {likeness(name, other)}" } }
   }
 }
@@ -83,6 +83,10 @@ fn look(name: Str) -> Text {
   unicode.nfc(unicode.words(visible).join(" "))
 }
 
+// Two names are taken for one if their looks have the same key. The spaces go first, since one may
+// stand between a letter and its accent.
+fn key(seen: Str) -> Text { without_case(seen.replace(" ", "")) }
+
 // Unicode's folding leaves out Turkish, in which the capital of ı is I and that of i is İ. So here
 // those four are one letter. Accents are kept apart from their letters, to reach the dot of İ.
 fn without_case(name: Str) -> Text {
@@ -92,8 +96,10 @@ fn without_case(name: Str) -> Text {
 fn likeness(name: Str, other: Str) -> Text {
   if look(name) == look(other) {
     "{spell(name)} looks like {spell(other)}, but is spelled differently"
-  } else {
+  } else if without_case(look(name)) == without_case(look(other)) {
     "\"{name}\" looks like \"{other}\", but has other capitals"
+  } else {
+    "\"{name}\" looks like \"{other}\", but has other spaces"
   }
 }
 

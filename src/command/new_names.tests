@@ -14,7 +14,7 @@ fn problem(known: [Name], traps: [Name], round: Name = "autumn") -> Text? {
 }
 
 test "names that look different are accepted, in any script" {
-  traps: List<Name> = ["T-1", "T 1", "T10", "É1", "E1", "蒸気\u{3000}1", "تله\u{200c}ها"]
+  traps: List<Name> = ["T-1", "T 2", "T10", "É1", "E1", "蒸気\u{3000}1", "تله\u{200c}ها"]
   expect problem(["T1"], traps) is none
 }
 
@@ -81,4 +81,6 @@ test "a round can't look like another" {
     == `round "spring  1" looks like "spring 1", but is spelled differently`
   expect problem(["T1"], ["T1"], round: "Spring 1")
     == `round "Spring 1" looks like "spring 1", but has other capitals`
+  expect problem(["T1"], ["T1"], round: "Spring1")
+    == `round "Spring1" looks like "spring 1", but has other spaces`
 }
