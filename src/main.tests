@@ -100,6 +100,21 @@ test "a trap is new again once its last entry is struck" with scenarios {
   })
 }
 
+test "a mistyped area is listed as new, so that its loss doesn't miss the bill" with scenarios {
+  with_ledger(["price 2025-01-01 30"], () => {
+    write_file("a.csv", "{header}T1,2025-03-01,Laundry,3,7,good\n")
+    write_file("mistyped.csv", "{header}T1,2025-09-01,Laundy,3,7,failed_open\n")
+    write_file("retyped.csv", "{header}T1,2025-09-01,Laundry,3,7,failed_open\n")
+    expect output("load spring a.csv") == "loaded spring: 1 entry, from 2025-03-01 to 2025-03-01\n"
+    expect output("load autumn mistyped.csv")
+      == "loaded autumn: 1 entry, from 2025-09-01 to 2025-09-01\nnew area: Laundy\n"
+
+    expect output("correct autumn retyped.csv")
+      == "corrected autumn: 1 entry, from 2025-09-01 to 2025-09-01, of which 0 new\n"
+    expect output("report --to 2025-12-31 --area Laundry").ends_with(",2745.62\n")
+  })
+}
+
 test "a load that's refused leaves nothing behind" with scenarios {
   with_ledger(["load first first.csv"], () => {
     before = output("rounds")
