@@ -115,6 +115,59 @@ test "a mistyped area is listed as new, so that its loss doesn't miss the bill" 
   })
 }
 
+// The names in the notices that have this label.
+fn noticed(printed: Str, label: Str) -> List<Text> {
+  printed.lines().filter_map(line => line.strip_prefix("{label}: ").map(name => Text(name)))
+}
+
+// The areas that `show` prints, in any round.
+fn shown_areas() -> List<Text> {
+  var areas = List<Text>()
+  for listed in output("rounds").lines()[1..] {
+    for row in output("show {listed.cut(',').0}").lines()[1..] {
+      areas.push_unique(row.split(',').list()[2])
+    }
+  }
+
+  areas
+}
+
+type Area = north | east | laundry | laundy
+type RoundName = a | b
+type Areas = List<Area> where 1 <= it.size <= 3
+
+type AreaStep =
+  | load(RoundName, Areas)
+  | correct(RoundName, Areas)
+  | withdraw(RoundName)
+  | shut_down(Area)
+
+test "an area is listed just when it comes into a ledger that has rounds" (
+  first: Areas,
+  steps: [AreaStep; 4],
+) with scenarios {
+  with_ledger(["price 2019-01-01 30"], () => {
+    for step in List.filled(1, AreaStep.load(:a, first)) + steps {
+      command = match step {
+        :load(round, _) => "load {round.name} a.csv"
+        :correct(round, _) => "correct {round.name} a.csv"
+        :withdraw(round) => "withdraw {round.name}"
+        :shut_down(area) => "steam-off --area {area.name} --from 2020-01-01"
+      }
+
+      if step is :load(_, areas) | :correct(_, areas) {
+        rows = List.filled_by(areas.size, at => "T{at},2019-01-01,{areas[at].name},3,7,good\n")
+        write_file("a.csv", header + rows.join(""))
+      }
+
+      before = shown_areas()
+      ran = run_command("books {command}")
+      arrived = shown_areas().filter(area => not before.is_empty() and not before.has(area))
+      expect noticed(ran.stdout, "new area") == arrived.sorted()
+    }
+  })
+}
+
 test "a load that's refused leaves nothing behind" with scenarios {
   with_ledger(["load first first.csv"], () => {
     before = output("rounds")
