@@ -73,7 +73,8 @@ The rest are smaller.
 - A name that the ledger holds can always be used, even if it has another spelling of it too. Those
   are then two traps, areas or rounds.
 - `load` lists new traps after its usual line, in the order of `show`, and none if nothing changed. A
-  trap whose entries were all removed is new again, even if it has a shutdown.
+  trap whose entries were all removed is new again, even if it has a shutdown. The same goes for new
+  areas, which `correct` lists too. They come next, once each, in order of name.
 - `load` and `correct` end with `steam is off: TAG` for each entry in the file that's failed open or
   leaking, above 0 bar, and dated on a day when the plant, that trap or that entry's area is shut
   down. They're in the order of `show`, and there are none if nothing changed.

@@ -94,6 +94,7 @@ hidden characters, as ST1 does from ST 1. But ST-1 and ST1 are two traps, since 
 whether they're one, and so are tags with like letters from two alphabets. A repair that's loaded
 under one doesn't end the other's loss. So that you can see such a slip, `load` prints
 `new trap: TAG` for each trap that no round had until then, unless the ledger had no rounds.
+Likewise `load` and `correct` print `new area: NAME`, since a loss in Laundy isn't on Laundry's bill.
 
 A trap's steam is off on a day if the plant, the trap, or the area to which that day's loss would be
 billed is shut down. Such a day isn't in `losses`, a report or a bill, and needs no price. A shutdown

@@ -96,7 +96,7 @@ test "a load lists no traps if the ledger had no rounds" with scenarios {
 test "a trap is new again once its last entry is struck" with scenarios {
   with_ledger(["load first first.csv", "strike first T2"], () => {
     expect output("load second second.csv")
-      == "loaded second: 2 entries, from 2019-02-01 to 2019-02-02\nnew trap: T2\n"
+      == "loaded second: 2 entries, from 2019-02-01 to 2019-02-02\nnew trap: T2\nnew area: South\n"
   })
 }
 
@@ -112,6 +112,19 @@ test "a mistyped area is listed as new, so that its loss doesn't miss the bill" 
     expect output("correct autumn retyped.csv")
       == "corrected autumn: 1 entry, from 2025-09-01 to 2025-09-01, of which 0 new\n"
     expect output("report --to 2025-12-31 --area Laundry").ends_with(",2745.62\n")
+  })
+}
+
+test "an area is new again once its last entry is gone, even if it has a shutdown" with scenarios {
+  setup: List<Str> = [
+    "load first first.csv",
+    "steam-off --area South --from 2020-01-01",
+    "strike first T2",
+  ]
+
+  with_ledger(setup, () => {
+    expect noticed(output(each("load second second.csv", "correct first second.csv")), "new area")
+      == ["South"]
   })
 }
 
@@ -272,7 +285,7 @@ test "a report that can't be right is refused" with scenarios {
 test "totals after corrections equal those of the corrected rounds, loaded fresh" with scenarios {
   with_ledger(two_failures, () => {
     expect output("correct second correction.csv")
-      == "corrected second: 2 entries, from 2019-02-11 to 2019-02-11, of which 1 new\n"
+      == "corrected second: 2 entries, from 2019-02-11 to 2019-02-11, of which 1 new\nnew area: East\n"
     expect output("strike first T2") == "struck T2 from first\n"
     expect output("remove-price 2019-03-01") == "removed the price from 2019-03-01\n"
     _ = output("load mistake second.csv")
@@ -610,7 +623,8 @@ test "a load or a correction lists the failures that it finds during a shutdown"
 
     lines = output("{command} a.csv").lines().map(line => Text(line))
     new_traps = lines.filter(line => line.starts_with("new trap: "))
-    notices = ["T10", "T2", "first day", "tiny"].map(trap => "steam is off: {trap}")
+    notices = List.filled(1, Text("new area: East"))
+      + ["T10", "T2", "first day", "tiny"].map(trap => "steam is off: {trap}")
     expect new_traps.size == if command == "load second" { 8 } else { 0 }
     expect lines == List.filled(1, Text(first_line)) + new_traps + notices
     expect output("{command} a.csv") == "no change: the ledger has that already\n"
@@ -625,6 +639,7 @@ test "a correction lists each such failure in its file, and none that isn't" wit
     )
     expect output("correct second a.csv") == """
       corrected second: 2 entries, from 2019-02-01 to 2019-02-01, of which 1 new
+      new area: East
       steam is off: T1
 
       """

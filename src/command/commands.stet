@@ -16,7 +16,7 @@ import rules/shutdowns { Place }
 import rules/survey { Name, Survey }
 import storage/store
 import ./arguments { Command, Report, Shutdown, span }
-import ./new_names { BadName, is_held, is_surveyed, new_traps }
+import ./new_names { BadName, is_held, is_surveyed, new_areas, new_traps }
 import ./round_file
 import ./tables
 
@@ -79,33 +79,40 @@ fn carry_out(folder: Path, command: Command) -> Text {
 
 // It lists the new traps, since a tag that's mistyped as ST1 for ST-1 can't be told from one.
 fn load(folder: Path, round: Name, entries: Round) -> Text {
-  var added = List<Name>(), hidden = List<Name>()
+  var notices = ""
   outcome = store.change(folder, ledger => {
     new_names.check(ledger, round, entries)
-    if not ledger.rounds.is_empty() { added = new_traps(ledger, entries) }
-    hidden = hidden_failures(ledger, entries)
+    if not ledger.rounds.is_empty() {
+      notices = notice_lines("new trap", new_traps(ledger, entries))
+    }
+
+    notices += warnings(ledger, entries)
     :load(round, entries)
   })
 
-  notices = notice_lines("new trap", added) + notice_lines("steam is off", hidden)
   confirm(outcome, "loaded {round}: {describe(entries)}{notices}")
 }
 
 // It says how many entries were added, since a mistyped tag adds one in place of replacing it.
 fn correct(folder: Path, round: Name, entries: Round) -> Text {
-  var added = 0, hidden = List<Name>()
+  var added = 0, notices = ""
   outcome = store.change(folder, ledger => {
     new_names.check(ledger, round, entries)
     if ledger.rounds.get(round) is some(loaded) {
       added = entries.count((trap, _) => not loaded.has(trap))
     }
 
-    hidden = hidden_failures(ledger, entries)
+    notices = warnings(ledger, entries)
     :correct(round, entries)
   })
 
-  notices = notice_lines("steam is off", hidden)
   confirm(outcome, "corrected {round}: {describe(entries)}, of which {added} new{notices}")
+}
+
+// The notices that both `load` and `correct` end with, of entries whose loss may miss its bill.
+fn warnings(ledger: Ledger, entries: Round) -> Text {
+  areas = if ledger.rounds.is_empty() { List<Name>() } else { new_areas(ledger, entries) }
+  notice_lines("new area", areas) + notice_lines("steam is off", hidden_failures(ledger, entries))
 }
 
 // The traps that these entries found passing steam on a day when it's recorded as off, in order of
@@ -127,8 +134,8 @@ fn is_hidden(ledger: Ledger, trap: Name, entry: Survey) -> Bool {
   not ledger.shutdowns.is_on(trap, entry.area, entry.day)
 }
 
-fn notice_lines(label: Str, traps: [Name]) -> Text {
-  traps.map(trap => "\n{label}: {trap}").join("")
+fn notice_lines(label: Str, names: [Name]) -> Text {
+  names.map(name => "\n{label}: {name}").join("")
 }
 
 fn steam_off(folder: Path, asked: Shutdown) -> Text {

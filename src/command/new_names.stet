@@ -20,6 +20,16 @@ pub fn new_traps(ledger: Ledger, entries: Round) -> List<Name> {
   entries.keys().filter(trap => not ledger.rounds.any((_, loaded) => loaded.has(trap))).sorted()
 }
 
+// The areas of these entries that no round has, once each and in order of their names.
+pub fn new_areas(ledger: Ledger, entries: Round) -> List<Name> {
+  var unseen = Set.of(entries.map((_, entry) => entry.area))
+  for _, loaded in ledger.rounds {
+    for _, entry in loaded { _ = unseen.swap_remove(entry.area) }
+  }
+
+  unseen.keys().sorted()
+}
+
 // Whether a round or a shutdown has this place's name.
 pub fn is_held(ledger: Ledger, place: Place) -> Bool {
   ledger.shutdowns.by_place.has(place) or is_surveyed(ledger, place)
