@@ -646,6 +646,25 @@ test "a correction lists each such failure in its file, and none that isn't" wit
   })
 }
 
+test "a failure that's read at 0 bar during a shutdown doesn't vanish without a word"
+    with scenarios {
+  with_ledger(["price 2025-01-01 30"], () => {
+    write_file("a.csv", "{header}H1,2025-03-01,Heating,3,7,failed_open\n")
+    write_file("gauge.csv", "{header}H1,2025-07-01,Heating,3,0,failed_open\n")
+    write_file("working.csv", "{header}H1,2025-07-01,Heating,3,7,failed_open\n")
+    _ = output("load spring a.csv")
+    _ = output("steam-off --area Heating --from 2025-05-01 --to 2025-09-30")
+
+    winter = "report --from 2025-10-01 --to 2026-03-31"
+    expect output("load summer gauge.csv")
+      == "loaded summer: 1 entry, from 2025-07-01 to 2025-07-01\nno pressure: H1\n"
+    expect output(winter).ends_with("total,0,0.000,0.00\n")
+
+    _ = output("correct summer working.csv")
+    expect output(winter).ends_with(",2335.06\n")
+  })
+}
+
 test "a heating season and a trap that's valved off, from start to end" with scenarios {
   with_ledger([], () => {
     write_file(
