@@ -1,6 +1,7 @@
 // These tests run the real main on a simulated machine.
 import time
 import unicode
+import rules/survey { Condition }
 import server/scenarios {
   check_all_or_nothing, check_concurrent, checkpoint, move_clock, read_file, read_file_bytes,
   remove_file, run_command, set_disk_fault, write_file,
@@ -662,6 +663,45 @@ test "a failure that's read at 0 bar during a shutdown doesn't vanish without a 
 
     _ = output("correct summer working.csv")
     expect output(winter).ends_with(",2335.06\n")
+  })
+}
+
+table Reading | cell: Str {
+  zero        | "0"
+  zero_places | "0.00"
+  least       | "0.01"
+  working     | "7"
+}
+
+type Finding { condition: Condition, pressure: Reading, is_in_north: Bool }
+
+test "a trap that's found passing steam has a loss on that day, or else just one notice" (
+  findings: [Finding; 4],
+  is_correction: Bool,
+) with scenarios {
+  traps: List<Text> = ["T9", "T10", "T2", "T1"]
+  rows = List.filled_by(traps.size, at => {
+    found = findings[at]
+    area = if found.is_in_north { "North" } else { "South" }
+    "{traps[at]},2019-06-01,{area},3,{found.pressure.cell},{found.condition.name}\n"
+  })
+
+  with_ledger(["load first first.csv", "steam-off --area North --from 2019-05-01"], () => {
+    write_file("a.csv", header + rows.join(""))
+    command = if is_correction { "correct first a.csv" } else { "load second a.csv" }
+    printed = output(command)
+    (steam_off, no_pressure) = (noticed(printed, "steam is off"), noticed(printed, "no pressure"))
+    losing = output("losses --from 2019-06-01 --to 2019-06-01")
+
+    for at, trap in traps {
+      signs = Int(losing.contains("\n{trap},")) + (steam_off + no_pressure).count(t => t == trap)
+      expect signs == Int(findings[at].condition is :failed_open | :leaking)
+      if steam_off.has(trap) { expect findings[at].pressure is :least | :working }
+      if no_pressure.has(trap) { expect findings[at].pressure is :zero | :zero_places }
+    }
+
+    expect no_pressure.is_sorted()
+    expect output(command) == "no change: the ledger has that already\n"
   })
 }
 
