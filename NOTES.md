@@ -75,9 +75,11 @@ The rest are smaller.
 - `load` lists new traps after its usual line, in the order of `show`, and none if nothing changed. A
   trap whose entries were all removed is new again, even if it has a shutdown. The same goes for new
   areas, which `correct` lists too. They come next, once each, in order of name.
-- `load` and `correct` end with `steam is off: TAG` for each entry in the file that's failed open or
+- `load` and `correct` then print `steam is off: TAG` for each entry in the file that's failed open or
   leaking, above 0 bar, and dated on a day when the plant, that trap or that entry's area is shut
-  down. They're in the order of `show`, and there are none if nothing changed.
+  down. They end with `no pressure: TAG` for each that's failed open or leaking at 0 bar, shutdown or
+  not, even in a ledger's first round. Each list is in the order of `show`, and there's none if nothing
+  changed.
 - Each place has its own shutdowns. `steam-off` is refused for a name that the ledger doesn't hold,
   and changes nothing if that same place has all the days already. `steam-on` takes days from that
   place alone, and is refused if it has none of them.

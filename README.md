@@ -102,6 +102,13 @@ never moves an onset or ends a failure, so the loss resumes when the steam is ba
 forgotten could hide a failure for years. So `load` and `correct` print `steam is off: TAG` for each
 entry that's failed open or leaking, above 0 bar, on a day when its steam is recorded as off.
 
+Enter the line's working pressure, even if the gauge read 0 because the steam was off, and record the
+days off as a shutdown. A trap that's entered at 0 bar loses nothing, even once the steam is back. So
+`load` and `correct` print `no pressure: TAG` for each entry that's failed open or leaking at 0 bar.
+
+The notices follow the usual line in this order: `new trap`, `new area`, `steam is off`,
+`no pressure`. There are none if nothing changed, and the command still exits with 0.
+
 An area's bill leaves the other areas' charges and credits for a later bill, and needs prices only
 for its own days of loss. It may be dated before another area's bill, but not before one of its own or
 the whole plant's. A bill for the whole plant can't be dated before any other. All bills share one run

@@ -626,6 +626,7 @@ test "a load or a correction lists the failures that it finds during a shutdown"
     new_traps = lines.filter(line => line.starts_with("new trap: "))
     notices = List.filled(1, Text("new area: East"))
       + ["T10", "T2", "first day", "tiny"].map(trap => "steam is off: {trap}")
+      + ["no pressure: no pressure"]
     expect new_traps.size == if command == "load second" { 8 } else { 0 }
     expect lines == List.filled(1, Text(first_line)) + new_traps + notices
     expect output("{command} a.csv") == "no change: the ledger has that already\n"

@@ -112,7 +112,9 @@ fn correct(folder: Path, round: Name, entries: Round) -> Text {
 // The notices that both `load` and `correct` end with, of entries whose loss may miss its bill.
 fn warnings(ledger: Ledger, entries: Round) -> Text {
   areas = if ledger.rounds.is_empty() { List<Name>() } else { new_areas(ledger, entries) }
-  notice_lines("new area", areas) + notice_lines("steam is off", hidden_failures(ledger, entries))
+  notice_lines("new area", areas)
+    + notice_lines("steam is off", hidden_failures(ledger, entries))
+    + notice_lines("no pressure", failures_at_no_pressure(entries))
 }
 
 // The traps that these entries found passing steam on a day when it's recorded as off, in order of
@@ -132,6 +134,23 @@ fn hidden_failures(ledger: Ledger, entries: Round) -> List<Name> {
 fn is_hidden(ledger: Ledger, trap: Name, entry: Survey) -> Bool {
   if entry.condition is :good | :failed_closed or entry.pressure == 0 { return false }
   not ledger.shutdowns.is_on(trap, entry.area, entry.day)
+}
+
+// The traps that these entries found passing steam at 0 bar, in order of their tags. Each then
+// loses nothing, even once the steam is back.
+fn failures_at_no_pressure(entries: Round) -> List<Name> {
+  claim every trap: Name {
+    result.has(trap)
+      == (entries.get(trap) is some(entry)
+        and entry.condition is :failed_open | :leaking
+        and entry.pressure == 0)
+  }
+
+  entries.keys()
+    .filter(
+      trap => entries[trap].condition is :failed_open | :leaking and entries[trap].pressure == 0
+    )
+    .sorted()
 }
 
 fn notice_lines(label: Str, names: [Name]) -> Text {
