@@ -1184,6 +1184,30 @@ test "a log that's cut in half is refused, and its days aren't billed again" wit
   })
 }
 
+test "a log that's cut after some use can be rescued, as README.md says" with scenarios {
+  with_ledger([], () => {
+    write_file("a.csv", "{header}T1,2025-03-01,Laundry,3,7,failed_open\n")
+    expect run_command("books load a a.csv").exit_code == 0
+    new_year = time.Date { year: 2025, month: 1, day: 1 }.day_number()
+    for day in 0..60 {
+      _ = output("price {time.Date.from_day_number(new_year + day)} 30")
+    }
+
+    prices = output("prices")
+    log = read_file_bytes("books/changes.1") else panic("there's a ledger")
+    write_file("books/changes.1", log[..1500])
+    expect damage() == "the ledger is damaged: its log has 44 of its 61 changes"
+
+    write_file("books/changes.count", "0\n")
+    expect output("rounds").ends_with("\na,1,2025-03-01,2025-03-01\n")
+    expect output("prices").lines() == prices.lines()[..44]
+
+    _ = output("price 2025-06-01 40")
+    expect output("prices").ends_with("\n2025-02-12,30.00\n2025-06-01,40.00\n")
+    expect read_file("books/changes.count") == "45\n"
+  })
+}
+
 test "a cut log that a bill has refused can be put back from a backup" with scenarios {
   with_ledger(billed_twice, () => {
     (log, bills) = (log_records(), output("bills"))
