@@ -1,4 +1,5 @@
 import system { FakeDisk }
+import rules/prices { Prices }
 
 with Fs, Disk, FileInfo, FileControl = FakeDisk.new()
 
@@ -79,6 +80,80 @@ test "whichever byte of the log is changed, it's refused or reads the same" {
     Fs.files["books/changes.0"] = damaged
     found = read("books") catch error.Error { cause: :damaged, .. } { continue }
     expect found.prices.changes == whole
+  }
+}
+
+// Two of these are saved with bytes that the log has to escape.
+const awkward_prices: List<Change> = [
+  :set_price(0, 0.10),
+  :set_price(1, 2.51),
+  :set_price(2, 0),
+  :set_price(3, 30),
+]
+
+// Makes those changes, of which the first `crashes` are each followed by one. The next run then
+// copies the log to its other file. Returns the file that has it, and the log without its spare
+// room.
+fn crashed_log(crashes: Int) -> (Text, List<u8>) {
+  for at, wanted in awkward_prices {
+    _ = change("books", _ => wanted)
+    Disk.kill_process()
+    if at < crashes {
+      edit log = Fs.files["books/changes.{at % 2}"]
+      while log.last() == 0 { _ = log.pop() }
+      log.truncate((log[..log.size - 1].find_last('\n') else panic("it has several lines")))
+    }
+  }
+
+  path = "books/changes.{crashes % 2}"
+  var log = Fs.files[path]
+  while log.last() == 0 { _ = log.pop() }
+  (path, log)
+}
+
+// Why the ledger can't be read. It can't be changed either, and its files have to stay as they are.
+fn refusal() -> Text {
+  before = copy Fs.files
+  expect change("books", _ => :set_price(9, 30)) fails error.Error { cause: :damaged, .. }
+  expect Fs.files == before
+  _ = read("books") catch e { return e.operator_message() }
+  panic("the ledger was read")
+}
+
+fn prices_after(changes: [Change]) -> Prices {
+  var made = Ledger.new()
+  for wanted in changes { _ = made.apply(wanted) }
+  made.prices
+}
+
+test "wherever a log is cut, it's refused until the loss is accepted, and then has what's left" {
+  (path, log) = crashed_log(each(0..=3))
+  is_padded = each(false, true)
+  whole = copy Fs.files
+  for size in 0..=log.size {
+    Fs.files = copy whole
+    Fs.files[path] = copy log[..size]
+    if is_padded { Fs.files[path].grow_to(4096, 0) }
+
+    // Each change is a line.
+    ended_lines = log[..(log[..size].find_last('\n') else 0)]
+    left = ended_lines.split('\n').filter(line => line.contains(counted_mark)).size
+    if left < awkward_prices.size {
+      _ = refusal()
+      Fs.files["books/changes.count"] = copy "0\n".bytes
+    }
+
+    if left == 0 {
+      if has_ledger("books") catch _ { true } { expect refusal().contains("restore a backup") }
+      continue
+    }
+
+    expect read("books").prices.changes == prices_after(awkward_prices[..left]).changes
+    expect change("books", _ => :set_price(9, 30)) == :changed
+    Disk.kill_process()
+    expect read("books").prices.changes
+      == prices_after(awkward_prices[..left] + [:set_price(9, 30)]).changes
+    expect record_count.read("books") == left + 1
   }
 }
 
