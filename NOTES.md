@@ -16,9 +16,10 @@
 4. After a crash, a round is wholly loaded or absent, and one that was reported loaded is there.
 5. Totals after any corrections equal those from loading the corrected rounds fresh.
 6. The totals are the same whether they're split by trap, by area or by period.
-7. A ledger whose log has lost or damaged a change that was reported made is refused. This stops
-   where nothing is left to show the loss: if changes.count has gone back along with the log, as in
-   an old backup, or is lost along with every record that was written since there was one.
+7. A ledger whose log has lost or damaged a change that was reported made is refused, until its owner
+   accepts the loss by lowering changes.count. This stops where nothing is left to show the loss: if
+   changes.count has gone back along with the log, as in an old backup, or is lost along with every
+   record that was written since there was one.
 8. A ledger that can't be read can't be changed, and its files are left as they were found.
 9. A file is loaded whole or changes nothing, and no row that holds anything is skipped.
 10. A ledger that an earlier version wrote still opens, and gives the same reports and bills.
@@ -118,6 +119,8 @@ The rest are smaller.
 - A command that changes the ledger waits up to a minute for another that's doing so.
 - A ledger from before there was a changes.count gets one at its next change. Until then, the loss of
   its log's end can't be seen.
+- After the loss of a log's end is accepted, commands that only read still write nothing. The next one
+  that may change the ledger drops the part of a change that's left at the cut.
 - Only the user who started a ledger may read or write its log, until they change its permissions.
 - A folder has no ledger until its first change is saved, even if a crash has left an empty log.
 - In CSV that's printed, a cell that a spreadsheet would run as a formula begins with ', and in `show`

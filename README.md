@@ -124,11 +124,18 @@ again: no change is made twice.
 
 To back a ledger up, copy its whole folder while no command is changing it. changes.count says how
 many changes the log has to hold, so a copy that was cut short is refused. If there's no better copy,
-you can accept the loss by writing a lower number there, as in `echo 0 > plant/changes.count`. Any
-bills that were lost will then be charged again. That only works for a log that has lost its end. One
-that's damaged elsewhere has to be restored from a backup. A version from before there were
-shutdowns can't open a ledger that has ever had one. Nor can a version from before `bill --area` open
-one in which this version has issued any bill, even for the whole plant.
+you can accept the loss by writing a lower number there, as in `echo 0 > plant/changes.count`. The
+ledger then has each change that's whole before the cut, and any bills that were lost will be charged
+again. A further loss can't be seen until the next change raises the count, so it's better to write
+the number of changes that the refusal says the log has.
+
+That rescue needs a log that has lost only its end, and still has its first change. If it's cut
+earlier or damaged elsewhere, restore a backup. The refusal then says so, or says that the log has 0
+changes, and accepting that loss leaves no ledger.
+
+A version from before there were shutdowns can't open a ledger that has ever had one. Nor can a
+version from before `bill --area` open one in which this version has issued any bill, even for the
+whole plant.
 
 Every command reads the whole ledger. With 10,000 traps and 30 rounds, each takes under a second.
 
@@ -200,6 +207,9 @@ with two tags can be billed twice. A sum that overflowed would stop the command,
   real kills too.
 - That a log that's cut short or has a byte changed is refused, unless no change is affected, and so
   is a copy that lacks files that it needs. Its files are then left as they were.
+- That a log that's cut at any byte after its first change is rescued once the loss is accepted, even
+  if a crash or another command interrupts that. The rescue relies on how server/wal lays out its
+  files, which isn't documented, so these tests would show if a new version of Stet changed that.
 - That hidden characters, other capitals or other spaces don't make one trap or area into two, even
   while only a shutdown has its name.
 - That empty rows and ignored columns don't change what's loaded, and that no other row is skipped.

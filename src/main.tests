@@ -1220,6 +1220,39 @@ test "a cut log that a bill has refused can be put back from a backup" with scen
   })
 }
 
+// Leaves a log that has been copied to changes.1, and has then lost its last bill and the change
+// after it. That loss is accepted.
+fn cut_copied_log() {
+  log = log_records()
+
+  // As by a crash.
+  write_file("books/changes.0", log[..log[..log.size - 1].find_last('\n') else 0])
+  expect run_command("books price 2019-06-01 40").exit_code == 0
+
+  copied = read_file_bytes("books/changes.1") else panic("there's a ledger")
+  write_file("books/changes.1", copied[..log.size - 20])
+  expect damage() == "the ledger is damaged: its log has 4 of its 6 changes"
+  write_file("books/changes.count", "4\n")
+}
+
+test "after a crash, the first change to a rescued log is wholly made or absent" with scenarios {
+  set_time_limit(120s)
+  with_ledger(billed_twice, () => {
+    cut_copied_log()
+    check_all_or_nothing("books bill --to 2019-03-31", reads: ["books bills"])
+  })
+}
+
+test "the first change to a rescued log takes turns with another command" with scenarios {
+  set_time_limit(5m)
+  (bill, other) = ("bill --to 2019-03-31", each("bills", "bill --to 2019-04-30"))
+  (first, second) = each((bill, other), (other, bill))
+  with_ledger(billed_twice, () => {
+    cut_copied_log()
+    check_concurrent("books {first}", "books {second}", reads: ["books bills"])
+  })
+}
+
 test "a copy that lacks the count is refused" with scenarios {
   with_ledger(billed_twice, () => {
     log = log_records()

@@ -60,3 +60,22 @@ for by in trap area month; do
     exit 1
   fi
 done
+
+# The log loses its end, as in a copy that was cut short. Once that's accepted, it has the rounds and
+# bills from before the cut. The first cut leaves the log as a crash would, so the next change copies
+# it to its other file, and the second cut falls within that copy.
+"$PROGRAM" books bills > all-bills
+for _ in 1 2; do
+  log=$(ls -S books/changes.[01] | head -n 1)
+  size=$(($(wc -c < "$log") * 3 / 4))
+  truncate -s "$size" "$log"
+  code=0
+  "$PROGRAM" books bills > /dev/null 2>&1 || code=$?
+  [ "$code" = 3 ] || { echo "expected exit code 3 for a cut log, but got $code"; exit 1; }
+
+  echo 0 > books/changes.count
+  "$PROGRAM" books price 2030-01-01 30 > /dev/null 2>&1
+  "$PROGRAM" books bills > kept-bills
+  grep -q '^10,' kept-bills
+  head -n "$(wc -l < kept-bills)" all-bills | diff - kept-bills
+done

@@ -10,6 +10,7 @@ import io
 import tasks
 import rules/ledger { Change, Ledger, Outcome }
 import server/wal
+import ./cut_log { CutLog }
 import ./record_count
 
 const log_name = "changes"
@@ -32,7 +33,9 @@ pub fn has_ledger(folder: Path) -> Bool {
     wal.read(folder, log_name, _ => {
       has_record = true
       true
-    })
+    }) catch error.Error { cause: :damaged, .. } {
+      return true
+    }  // Reading it will say what's wrong.
 
     has_record
   })
@@ -41,15 +44,49 @@ pub fn has_ledger(folder: Path) -> Bool {
 fn is_blank(file: Path) -> Bool { io.stat(file) is not some(found) or found.size == 0 }
 
 // Returns the ledger as it stands, and writes nothing.
-pub fn read(folder: Path) -> Ledger {
+pub fn read(folder: Path) -> Ledger { read_checked(folder).ledger }
+
+fn read_checked(folder: Path) -> Replay {
   in_turn(() => {
     // The count is read first, since another run may add to the log and raise it meanwhile.
     count = record_count.read(folder)
-    var replay = Replay {}
-    wal.read(folder, log_name, record => replay.add(record))
+    replay = replay_whole(folder) catch error.Error { cause: :damaged, .. } { replay_cut(folder) }
     replay.check_whole(folder, count)
-    replay.ledger
+    replay
   })
+}
+
+fn replay_whole(folder: Path) -> Replay {
+  var replay = Replay {}
+  wal.read(folder, log_name, record => replay.add(record))
+  replay
+}
+
+// Replays what's left of a log that server/wal has refused.
+fn replay_cut(folder: Path) -> Replay {
+  cut = cut_log.find(folder, log_name) else {
+    // Another run may have mended it meanwhile.
+    return replay_whole(folder) catch error.Error { cause: :damaged, .. } { fail beyond_rescue() }
+  }
+
+  // Even in a ledger from before there were counts, only a count can accept the loss.
+  var replay = Replay { needs_count: true }
+  if not cut.replay(record => replay.add(record)) { fail beyond_rescue() }
+  replay.cut = cut
+  replay
+}
+
+fn beyond_rescue() -> error.Error {
+  error.new_with_cause(500, "the journal is damaged beyond rescue, so restore a backup", :damaged)
+}
+
+// Lets server/wal open a cut log whose loss has been accepted.
+fn mend(folder: Path) {
+  claim before CutLog.mend(_) { Replay.check_whole returned _ }
+
+  // It's read again under the lock, since another run may have mended it and added to it.
+  _lock = io.lock("{folder}/", patience)
+  if read_checked(folder).cut is some(cut) { cut.mend() }
 }
 
 // Makes the change that `decide` asks for, and returns once it's on disk. No other run can change
@@ -71,7 +108,7 @@ pub fn change<E>(folder: Path, decide: fn(Ledger) -> Change fails E) -> Outcome 
 
   // Opening the log to write drops an end that looks torn, and replaces a file that's missing. So a
   // damaged ledger has to be refused first, while its files are still as they were found.
-  if has_ledger(folder) { _ = read(folder) }
+  if has_ledger(folder) and read_checked(folder).cut is not none { mend(folder) }
 
   var (replay, log) = in_turn(() => open(folder))
   wanted = decide(replay.ledger)
@@ -115,7 +152,12 @@ fn open(folder: Path) -> (Replay, wal.BlockingLog) {
 }
 
 // What the log's records come to.
-type Replay { ledger: Ledger = Ledger.new(), records: Int = 0, needs_count: Bool = false }
+type Replay {
+  ledger: Ledger = Ledger.new(),
+  records: Int = 0,
+  needs_count: Bool = false,
+  cut: CutLog? = none,  // The log, if it has to be mended before it can be added to.
+}
 
 // Returns false if the record isn't a change that the ledger accepts.
 fn Replay.add(edit self, record: [u8]) -> Bool {

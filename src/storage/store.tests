@@ -157,6 +157,33 @@ test "wherever a log is cut, it's refused until the loss is accepted, and then h
   }
 }
 
+test "a cut log that's damaged before the cut too has to be restored, whatever the count" {
+  (path, log) = crashed_log(3)
+  Fs.files["books/changes.count"] = copy "0\n".bytes
+
+  // The cut is in the last record of the copy.
+  cut = log[..(log.find_bytes(record_of(awkward_prices[2])) else panic("it's there")) + 1]
+  for at in 0..(cut.find_last('\n') else 0) {
+    Fs.files[path] = copy cut
+    Fs.files[path][at] = cut[at] ^ 1
+    expect refusal() == "the journal is damaged beyond rescue, so restore a backup"
+  }
+}
+
+test "a cut log with no count is refused, even if it's from before there were counts" {
+  var log = wal.open_blocking("books", log_name, _ => true)
+  for wanted in awkward_prices { log.append(bytes.encode(wanted)) }
+  Disk.kill_process()
+  Fs.files["books/changes.0"].truncate(100)  // This is within a record, as after a crash.
+  _ = wal.open_blocking("books", log_name, _ => true)
+  Disk.kill_process()
+
+  Fs.files["books/changes.1"].truncate(100)
+  expect refusal() == "the ledger is damaged: changes.count is missing"
+  Fs.files["books/changes.count"] = copy "0\n".bytes
+  expect read("books").prices.changes == prices_after(awkward_prices[..1]).changes
+}
+
 type LedgerFile = first_log | second_log | count
 
 table path_of(file: LedgerFile) -> Str {
