@@ -184,9 +184,10 @@ with two tags can be billed twice. A sum that overflowed would stop the command,
   same, whatever corrections led there. That their reports have the same rows is only tested.
 - A file that's accepted as a round has no survey later than tomorrow. That a sound file is accepted
   is only tested.
-- The traps that are found for `new trap` are just those in the file that no round has. Those for
-  `steam is off` are just those that are failed open or leaking, above 0 bar, on a day when their steam
-  is off. The order of both lists, and when they're printed, are only tested.
+- The traps and areas that are found for `new trap` and `new area` are just those in the file that no
+  round has. The traps for `steam is off` are just those that are failed open or leaking, above 0 bar,
+  on a day when their steam is off, and those for `no pressure` just those that are so at 0 bar. The
+  order of the lists, that no name is in one twice, and when they're printed, are only tested.
 - A change is at most one record of the log, which reads back as the change that the ledger accepted.
   Storage calls it made only once the log has confirmed it and changes.count has been saved. The
   number that's saved there is only tested.

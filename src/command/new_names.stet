@@ -22,12 +22,26 @@ pub fn new_traps(ledger: Ledger, entries: Round) -> List<Name> {
 
 // The areas of these entries that no round has, once each and in order of their names.
 pub fn new_areas(ledger: Ledger, entries: Round) -> List<Name> {
-  var unseen = Set.of(entries.map((_, entry) => entry.area))
-  for _, loaded in ledger.rounds {
-    for _, entry in loaded { _ = unseen.swap_remove(entry.area) }
+  claim every area: Name {
+    result.has(area)
+      == (has_area(entries, area)
+        and every _, loaded in ledger.rounds { not has_area(loaded, area) })
   }
 
-  unseen.keys().sorted()
+  surveyed = ledger.rounds.map((_, loaded) => areas_of(loaded))
+  areas_of(entries).keys().filter(area => not surveyed.any(areas => areas.has(area))).sorted()
+}
+
+fn areas_of(entries: Round) -> Set<Name> {
+  claim every area: Name { result.has(area) == has_area(entries, area) }
+
+  var areas = Set<Name>()
+  for _, entry in entries { areas.add(entry.area) }
+  areas
+}
+
+spec fn has_area(entries: Round, area: Name) -> Bool {
+  any _, entry in entries { entry.area == area }
 }
 
 // Whether a round or a shutdown has this place's name.
