@@ -1,11 +1,7 @@
 # Notes
 
 ## Open questions about the spec
-1. **Should an area's bill wait for another area's credit?** Say that North has been billed for a
-   trap's days, and a correction then moves them to East. A bill for East alone would charge for them
-   while North is still charged, against rule 2. So it's refused until North, or the whole plant, has
-   been billed again. The other way would be to put North's credit on East's bill, but that would mix
-   two areas' money in one total.
+None.
 
 ## Rules that must always hold
 1. A failure's onset is a whole number of days after the last good survey, midway to the failed one,
@@ -32,7 +28,7 @@
     there.
 
 ## Other rules
-The owner has settled these seven.
+The owner has settled these eight.
 1. **A report isn't a bill.** `report` only answers a question and records nothing, so two reports
    that overlap both show the days that they share. `bill` is what charges. It's recorded, covers
    every day up to its date, for the whole plant or one area, and charges only what earlier bills
@@ -56,6 +52,9 @@ The owner has settled these seven.
 7. **A trap's steam is off on a day if the plant, the trap, or the area to which that day's loss
    would be billed is shut down.** That day loses nothing, isn't a trap-day and needs no price. A
    shutdown never moves an onset or ends a failure, and surveys made during one count as usual.
+8. **An area's bill never holds another area's money.** If days that North was billed for have moved
+   to East, a bill for East alone is refused until North has its credit. That stays so even where only
+   a later bill for the whole plant clears it.
 
 The rest are smaller.
 - A day's steam is rounded to the gram and its cost to the cent, halves up, once for each trap-day.
@@ -115,7 +114,8 @@ The rest are smaller.
   issued, up to that bill's date. Another area's bill that would be issued is refused if it covers one
   of them. The message gives the trap, the area that's charged and the date of that area's bill.
   Billing that area again, even to the same date, credits it. If two areas wait for each other, or the
-  one that's charged has nothing left to bill, a bill for the whole plant settles both.
+  one that's charged has nothing left to bill, the next bill that's issued for the whole plant settles
+  both.
 - A command that changes the ledger waits up to a minute for another that's doing so.
 - A ledger from before there was a changes.count gets one at its next change. Until then, the loss of
   its log's end can't be seen.

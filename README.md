@@ -116,7 +116,8 @@ of numbers, and `bills` gives each one's area, which is empty for the whole plan
 
 A correction or a new round can move days that have been billed from one area to another. So that
 they aren't billed twice, the new area's bill is refused until the old area has its credit. Bill the
-old area again, to the same date if you like, or bill the whole plant, which settles both.
+old area again, to the same date if you like, or bill the whole plant, which settles both. If those
+print `no change`, the refusal stays until the plant is billed to a date that has something to charge.
 
 It exits with 1 if it refuses a command, 2 for a wrong command line, 3 if the ledger's files can't be
 read or written or are damaged, and 4 if its output was lost. After a crash or a 3, run the command
