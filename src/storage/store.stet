@@ -34,8 +34,8 @@ pub fn has_ledger(folder: Path) -> Bool {
       has_record = true
       true
     }) catch error.Error { cause: :damaged, .. } {
-      return true
-    }  // Reading it will say what's wrong.
+      return true  // Reading it will say what's wrong, or rescue it.
+    }
 
     has_record
   })
