@@ -35,16 +35,21 @@ fn with_ledger(setup: [Str], scene: fn()) {
       ("faulty.csv", faulty_round),
     ],
     () => {
-      for command in setup { expect run_command("books {command}").exit_code == 0 }
+      for command in setup { _ = output(command) }
       scene()
     },
   )
 }
 
-// What a command prints. It has to succeed.
+// server/wal writes this to standard error when it creates a ledger's log.
+const new_ledger_line = "journal: changes wasn't in books, so a new empty one was created there\n"
+
+// What a command prints. It has to succeed, with nothing on standard error unless it starts the
+// ledger.
 fn output(command: Str) -> Text {
+  is_starting = read_file_bytes("books/changes.0") is none
   ran = run_command("books {command}")
-  expect (ran.exit_code, ran.stderr) == (0, "")
+  expect (ran.exit_code, ran.stderr) == (0, if is_starting { new_ledger_line } else { "" })
   ran.stdout
 }
 
@@ -89,7 +94,7 @@ test "a load lists the traps that no round had, as show orders them" with scenar
 test "a load lists no traps if the ledger had no rounds" with scenarios {
   setup: List<Str> = each([], ["price 2019-01-01 30"], ["load a correction.csv", "withdraw a"])
   with_ledger(setup, () => {
-    expect run_command("books load first first.csv").stdout
+    expect output("load first first.csv")
       == "loaded first: 2 entries, from 2019-01-01 to 2019-01-01\n"
   })
 }
@@ -353,8 +358,7 @@ test "areas are billed on their own days, and the plant's bill charges the rest"
 
         """,
     )
-    expect run_command("books load 2025 a.csv").stdout
-      == "loaded 2025: 4 entries, from 2025-03-01 to 2025-03-11\n"
+    expect output("load 2025 a.csv") == "loaded 2025: 4 entries, from 2025-03-01 to 2025-03-11\n"
     expect output("price 2025-01-01 30") == "steam costs 30.00 a tonne from 2025-01-01\n"
 
     expect output("bill --to 2025-03-31 --area Laundry")
@@ -532,7 +536,7 @@ test "a shutdown can reach both ends of the calendar" with scenarios {
 test "a change to the shutdowns is refused if it names what isn't there" with scenarios {
   with_ledger([], () => {
     expect refusal("steam-off --plant --from 2019-05-01") == "there's no ledger in that folder"
-    expect run_command("books load first first.csv").exit_code == 0
+    _ = output("load first first.csv")
     _ = output("steam-off --area North --from 2019-05-01 --to 2019-05-31")
 
     expect refusal("steam-off --trap t1 --from 2019-05-01") == "the ledger has no trap t1"
@@ -717,8 +721,7 @@ test "a heating season and a trap that's valved off, from start to end" with sce
 
         """,
     )
-    expect run_command("books load 2024 a.csv").stdout
-      == "loaded 2024: 3 entries, from 2024-11-15 to 2025-03-01\n"
+    expect output("load 2024 a.csv") == "loaded 2024: 3 entries, from 2024-11-15 to 2025-03-01\n"
     expect output("steam-off --area Heating --from 2025-05-01 --to 2025-09-30")
       == "recorded a shutdown of area Heating from 2025-05-01 to 2025-09-30\n"
     expect output("steam-off --trap L1 --from 2025-09-15")
@@ -901,8 +904,7 @@ test "a spreadsheet's files are loaded, and the slips in them leave no trace" wi
 
         """,
     )
-    expect run_command("books load 2026 a.csv").stdout
-      == "loaded 2026: 2 entries, from 2026-03-01 to 2026-03-02\n"
+    expect output("load 2026 a.csv") == "loaded 2026: 2 entries, from 2026-03-01 to 2026-03-02\n"
 
     write_file("b.csv", "{header}st-1,2026-03-10,Laundry,3,7,good\n")
     expect refusal("load repairs b.csv") == `trap "st-1" looks like "ST-1", but has other capitals`
@@ -999,7 +1001,7 @@ test "a mill's slips are each refused or pointed out" with scenarios {
 
         """,
     )
-    expect run_command("books load spring c.csv").stdout
+    expect output("load spring c.csv")
       == "loaded spring: 3 entries, from 2025-03-01 to 2025-03-01\n"
 
     write_file("d.csv", "{header}ST1,2025-03-01,Boiler house,3,7,failed_open\n")
@@ -1058,7 +1060,7 @@ test "a ledger's first round lists no new names, but does list its failures at 0
     with scenarios {
   with_ledger([], () => {
     write_file("a.csv", "{header}H1,2025-07-01,Heating,3,0,leaking\n")
-    expect run_command("books load a a.csv").stdout
+    expect output("load a a.csv")
       == "loaded a: 1 entry, from 2025-07-01 to 2025-07-01\nno pressure: H1\n"
   })
 }
@@ -1289,7 +1291,7 @@ test "a log that's cut in half is refused, and its days aren't billed again" wit
 test "a log that's cut after some use can be rescued, as README.md says" with scenarios {
   with_ledger([], () => {
     write_file("a.csv", "{header}T1,2025-03-01,Laundry,3,7,failed_open\n")
-    expect run_command("books load a a.csv").exit_code == 0
+    _ = output("load a a.csv")
     new_year = time.Date { year: 2025, month: 1, day: 1 }.day_number()
     for day in 0..60 {
       _ = output("price {time.Date.from_day_number(new_year + day)} 30")
@@ -1329,7 +1331,7 @@ fn cut_copied_log() {
 
   // As by a crash.
   write_file("books/changes.0", log[..log[..log.size - 1].find_last('\n') else 0])
-  expect run_command("books price 2019-06-01 40").exit_code == 0
+  _ = output("price 2019-06-01 40")
 
   copied = read_file_bytes("books/changes.1") else panic("there's a ledger")
   write_file("books/changes.1", copied[..log.size - 20])
