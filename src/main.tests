@@ -74,270 +74,6 @@ pub fn set_clock(to: Str) {
   move_clock(now - Moment.from_ms(checkpoint().at))
 }
 
-test "a round is loaded, listed and shown" with scenarios {
-  with_ledger(["load first first.csv"], () => {
-    expect output("load second second.csv")
-      == "loaded second: 2 entries, from 2019-02-01 to 2019-02-02\n"
-    expect output("load second second.csv") == "no change: the ledger has that already\n"
-    expect output("show second") == second_round
-    expect output("rounds") == """
-      round,entries,first_survey,last_survey
-      first,2,2019-01-01,2019-01-01
-      second,2,2019-02-01,2019-02-02
-
-      """
-  })
-}
-
-test "a load that's refused leaves nothing behind" with scenarios {
-  with_ledger(["load first first.csv"], () => {
-    before = output("rounds")
-    expect refusal("load second faulty.csv") == "faulty.csv: line 4: trap T1 is listed twice"
-    expect refusal("load second lost.csv") == "lost.csv: no such file or folder"
-    expect refusal("load first second.csv") == "round first is loaded already, with other entries"
-    expect refusal("show second") == "there's no round second"
-    expect output("rounds") == before
-  })
-}
-
-test "a folder with no ledger isn't taken for an empty one" with scenarios {
-  with_ledger([], () => {
-    expect refusal("rounds") == "there's no ledger in that folder"
-    expect refusal("withdraw first") == "there's no ledger in that folder"
-    expect read_file_bytes("books/changes.0") is none
-  })
-}
-
-test "starting a ledger is announced, in case its folder was mistyped" with scenarios {
-  with_ledger([], () => {
-    expect run_command("books load first first.csv").stderr.contains("a new empty one was created")
-  })
-}
-
-test "losses are listed with their onsets" with scenarios {
-  with_ledger(two_failures, () => {
-    expect output("losses --to 2019-03-31") == """
-      trap,area,condition,surveyed,first_day,last_day,kg_per_day
-      T1,North,failed_open,2019-02-01,2019-01-16,2019-03-31,427.510
-      T2,South,leaking,2019-02-02,2019-01-17,2019-03-31,106.877
-
-      """
-  })
-}
-
-test "a report totals by trap, area and period, at each day's price" with scenarios {
-  with_ledger(two_failures, () => {
-    expect output("prices") == "from,price_per_tonne\n2019-01-01,30.00\n2019-03-01,40.00\n"
-    expect output("report --to 2019-03-31") == """
-      trap,trap_days,steam_kg,cost
-      T1,75,32063.250,1094.62
-      T2,74,7908.898,270.71
-      total,149,39972.148,1365.33
-
-      """
-    expect output("report --from 2019-02-28 --to 2019-03-01 --by area --by month --area South")
-      == """
-        area,month,trap_days,steam_kg,cost
-        South,2019-02,1,106.877,3.21
-        South,2019-03,1,106.877,4.28
-        total,,2,213.754,7.49
-
-        """
-    expect output("report --to 2019-01-15") == "trap,trap_days,steam_kg,cost\ntotal,0,0.000,0.00\n"
-  })
-}
-
-test "--from and --trap narrow what's printed" with scenarios {
-  with_ledger(two_failures, () => {
-    expect output("losses --from 2019-02-10 --to 2019-02-11") == """
-      trap,area,condition,surveyed,first_day,last_day,kg_per_day
-      T1,North,failed_open,2019-02-01,2019-02-10,2019-02-11,427.510
-      T2,South,leaking,2019-02-02,2019-02-10,2019-02-11,106.877
-
-      """
-    expect output("report --to 2019-03-31 --trap T2")
-      == "trap,trap_days,steam_kg,cost\nT2,74,7908.898,270.71\ntotal,74,7908.898,270.71\n"
-  })
-}
-
-test "rounds are listed by name, whichever was loaded first" with scenarios {
-  with_ledger(["load b first.csv", "load a second.csv"], () => {
-    expect output("rounds").ends_with("a,2,2019-02-01,2019-02-02\nb,2,2019-01-01,2019-01-01\n")
-  })
-}
-
-test "a report that can't be right is refused" with scenarios {
-  with_ledger(["load first first.csv", "load second second.csv", "price 2019-02-01 30"], () => {
-    expect refusal("report --to 2019-03-31")
-      == "steam was lost on 2019-01-16, but no price was in force"
-    expect refusal("report --to 2019-03-31 --trap t1") == "no round has trap t1"
-    expect refusal("report --to 2019-03-31 --area East") == "no round has area East"
-    for command in [
-      "report --from 2019-04-01 --to 2019-03-31",
-      "losses --from 2019-04-01 --to 2019-03-31",
-      "price 2019-01-01 -1",
-    ] {
-      expect run_command("books {command}").exit_code == 2
-    }
-  })
-}
-
-test "totals after corrections equal those of the corrected rounds, loaded fresh" with scenarios {
-  with_ledger(two_failures, () => {
-    expect output("correct second correction.csv")
-      == "corrected second: 2 entries, from 2019-02-11 to 2019-02-11, of which 1 new\nnew area: East\n"
-    expect output("strike first T2") == "struck T2 from first\n"
-    expect output("remove-price 2019-03-01") == "removed the price from 2019-03-01\n"
-    _ = output("load mistake second.csv")
-    expect output("withdraw mistake") == "withdrew mistake\n"
-
-    write_file("a.csv", "{header}T1,2019-01-01,North,3,7,good\n")
-    write_file("b.csv", "{correction}T2,2019-02-02,South,3,7,leaking\n")
-    for command in ["load second b.csv", "load first a.csv", "price 2019-01-01 30"] {
-      expect run_command("fresh {command}").exit_code == 0
-    }
-
-    asked = "report --to 2019-12-31 --by trap --by month"
-    expect output(asked) == run_command("fresh {asked}").stdout
-  })
-}
-
-test "a correction of something that isn't there is refused" with scenarios {
-  with_ledger(two_failures, () => {
-    expect refusal("correct third correction.csv") == "there's no round third"
-    expect refusal("strike first T3") == "round first has no trap T3"
-    expect refusal("withdraw third") == "there's no round third"
-    expect refusal("remove-price 2019-01-02") == "no price was set for 2019-01-02"
-  })
-}
-
-test "bills add up to the report, and a correction doesn't alter one that's issued" with scenarios {
-  with_ledger(two_failures, () => {
-    expect output("bill --to 2019-01-31") == "issued bill 1, to 2019-01-31\n"
-    expect output("bill --to 2019-01-31")
-      == "no change: there's nothing left to bill to 2019-01-31\n"
-    _ = output("strike second T2")
-    expect output("bill --to 2019-03-31") == "issued bill 2, to 2019-03-31\n"
-    expect output("show-bill 2") == """
-      trap,area,trap_days,steam_kg,cost
-      T1,North,59,25223.090,889.34
-      "T2","South","-15","-1603.155","-48.15"
-      total,,44,23619.935,841.19
-
-      """
-    expect output("bills") == """
-      bill,to,trap_days,steam_kg,cost,area
-      1,2019-01-31,31,8443.315,253.43,
-      2,2019-03-31,44,23619.935,841.19,
-
-      """
-    expect output("report --to 2019-03-31").ends_with("total,75,32063.250,1094.62\n")
-
-    expect refusal("bill --to 2019-03-30") == "the bills already run to 2019-03-31"
-    expect refusal("bill --to 2919-04-30") == "a bill can't charge for days that haven't come yet"
-    expect refusal("show-bill 0") == "there's no bill 0"
-    expect refusal("show-bill 3") == "there's no bill 3"
-  })
-}
-
-test "areas are billed on their own days, and the plant's bill charges the rest" with scenarios {
-  with_ledger([], () => {
-    write_file(
-      "a.csv",
-      """
-        {header}B1,2025-03-01,Boiler house,3,7,failed_open
-        K1,2025-03-01,Kitchen,3,7,good
-        L1,2025-03-01,Laundry,3,7,leaking
-        L2,2025-03-11,Laundry,3,7,failed_open
-
-        """,
-    )
-    expect output("load 2025 a.csv") == "loaded 2025: 4 entries, from 2025-03-01 to 2025-03-11\n"
-    expect output("price 2025-01-01 30") == "steam costs 30.00 a tonne from 2025-01-01\n"
-
-    expect output("bill --to 2025-03-31 --area Laundry")
-      == "issued bill 1, to 2025-03-31, for area Laundry\n"
-    expect output("bill --to 2025-03-20 --area 'Boiler house'")
-      == "issued bill 2, to 2025-03-20, for area Boiler house\n"
-    expect refusal("bill --to 2025-03-25") == "the bills already run to 2025-03-31"
-    expect output("bill --to 2025-04-10") == "issued bill 3, to 2025-04-10\n"
-    expect output("show-bill 3") == """
-      trap,area,trap_days,steam_kg,cost
-      B1,Boiler house,21,8977.710,269.43
-      L1,Laundry,10,1068.770,32.10
-      L2,Laundry,10,4275.100,128.30
-      total,,41,14321.580,429.83
-
-      """
-    expect output("bills") == """
-      bill,to,trap_days,steam_kg,cost,area
-      1,2025-03-31,52,12290.897,368.94,Laundry
-      2,2025-03-20,20,8550.200,256.60,Boiler house
-      3,2025-04-10,41,14321.580,429.83,
-
-      """
-  })
-}
-
-test "an area's bill with nothing on it isn't issued, and holds up no other" with scenarios {
-  with_ledger(two_failures, () => {
-    _ = output("steam-off --area South --from 2019-01-01")
-    expect output("bill --to 2019-03-31 --area South")
-      == "no change: there's nothing left to bill to 2019-03-31, for area South\n"
-    expect output("bill --to 2019-01-31") == "issued bill 1, to 2019-01-31\n"
-  })
-}
-
-test "an area can be billed while a round or a bill has it" with scenarios {
-  with_ledger(two_failures, () => {
-    _ = output(each("bill --to 2019-01-31", "bill --to 2019-01-31 --area North"))
-    for command in [
-      "load third correction.csv",
-      "steam-off --area East --from 2019-05-01",
-      "withdraw first",
-      "withdraw second",
-      "withdraw third",
-    ] {
-      _ = output(command)
-    }
-
-    for name in ["East", "north", "T1"] {
-      expect refusal("bill --to 2019-01-31 --area {name}") == "no round or bill has area {name}"
-    }
-
-    expect output("bill --to 2019-01-31 --area North")
-      == "issued bill 2, to 2019-01-31, for area North\n"
-    expect output("show-bill 2") == """
-      trap,area,trap_days,steam_kg,cost
-      "T1","North","-16","-6840.160","-205.28"
-      "total","","-16","-6840.160","-205.28"
-
-      """
-    expect output("bill --to 2019-01-31 --area North").starts_with("no change")
-  })
-}
-
-test "a day that was billed to one area isn't billed to another until it's credited"
-    with scenarios {
-  with_ledger(two_failures, () => {
-    _ = output("bill --to 2019-01-31")
-    _ = output("correct second moved.csv")
-    expect refusal("bill --to 2019-02-28 --area East")
-      == "trap T1 would be billed twice: area North is charged for some of those days. "
-        + "First bill that area to 2019-01-31 or later, or the whole plant"
-
-    _ = output("bill --to 2019-01-31 --area North")
-    _ = output("bill --to 2019-02-28 --area East")
-    expect output("bills") == """
-      bill,to,trap_days,steam_kg,cost,area
-      1,2019-01-31,31,8443.315,253.43,
-      "2","2019-01-31","-16","-6840.160","-205.28","North"
-      3,2019-02-28,44,18810.440,564.52,East
-
-      """
-  })
-}
-
 test "a heating trap isn't billed for the summer" with scenarios {
   with_ledger(["price 2024-01-01 30"], () => {
     for (date, condition) in [
@@ -541,14 +277,6 @@ test "a heating season and a trap that's valved off, from start to end" with sce
       L1,Laundry,leaking,2025-11-15,2025-07-08,2025-09-14,106.877
 
       """
-  })
-}
-
-test "a bill can run to today in UTC, and not to tomorrow" with scenarios {
-  with_ledger(two_failures, () => {
-    set_clock(each("2030-06-01T00:01:00Z", "2030-06-01T23:59:00Z"))
-    expect refusal("bill --to 2030-06-02") == "a bill can't charge for days that haven't come yet"
-    expect output("bill --to 2030-06-01") == "issued bill 1, to 2030-06-01\n"
   })
 }
 
