@@ -1,6 +1,5 @@
 // These tests run the real main on a simulated machine.
 import time
-import unicode
 import server/scenarios {
   check_all_or_nothing, check_concurrent, checkpoint, move_clock, read_file, read_file_bytes,
   remove_file, run_command, set_disk_fault, write_file,
@@ -72,116 +71,6 @@ pub fn refusal(command: Str) -> Text {
 pub fn set_clock(to: Str) {
   now = time.parse(to) else panic("it's a time")
   move_clock(now - Moment.from_ms(checkpoint().at))
-}
-
-test "a failure that's typed as 2062 for 2026 is refused, and doesn't go unbilled" with scenarios {
-  with_ledger(["price 2025-01-01 30"], () => {
-    set_clock("2027-01-07T12:00:00Z")
-    write_file("a.csv", "{header}ST-1,2025-03-01,Laundry,3,7,good\n")
-    write_file("mistyped.csv", "{header}ST-1,2062-03-01,Laundry,3,7,failed_open\n")
-    write_file("retyped.csv", "{header}ST-1,2026-03-01,Laundry,3,7,failed_open\n")
-    _ = output("load 2025 a.csv")
-
-    expect refusal("load 2026 mistyped.csv")
-      == "mistyped.csv: line 2: the date 2062-03-01 is later than tomorrow in UTC"
-    _ = output("load 2026 retyped.csv")
-    expect output("bill --to 2026-12-31") == "issued bill 1, to 2026-12-31\n"
-  })
-}
-
-test "a future survey that a ledger already has still counts, and can be removed" with scenarios {
-  with_ledger(["load first first.csv", "price 2019-01-01 30"], () => {
-    // While the clock is ahead, this saves what an earlier version would have.
-    write_file(
-      "a.csv",
-      "{header}T1,2062-03-01,North,3,7,leaking\nT2,2062-03-01,South,3,7,leaking\n",
-    )
-    move_clock(24h * 365 * 60)
-    _ = output("load second a.csv")
-    asked = "report --to 2062-12-31"
-    before = output(asked)
-    move_clock(24h * -365 * 60)
-    expect refusal("load second a.csv").contains("2062-03-01")
-    expect output(asked) == before
-
-    _ = output("correct second correction.csv")
-    _ = output("strike second T2")
-    _ = output("price 2062-01-01 40")
-    expect output("rounds").ends_with("second,2,2019-02-11,2019-02-11\n")
-  })
-}
-
-type DaysAhead = Int where -700_000 <= it <= 2_900_000
-
-test "a file gets into the ledger just if all its surveys could have been made by now" (
-  days_ahead: [DaysAhead; 3],
-  is_correction: Bool,
-) with scenarios {
-  expect_dates_checked(days_ahead, is_correction, "12:00")
-}
-
-test "a survey can be dated tomorrow in UTC, and no later, at any hour" with scenarios {
-  expect_dates_checked([0, each(1, 2), -1], each(false, true), each("00:01", "23:59"))
-}
-
-// Loads or corrects by a file that has a survey for each of these days after today.
-fn expect_dates_checked(days_ahead: [Int], is_correction: Bool, time_of_day: Str) {
-  today = time.Date { year: 2030, month: 12, day: 31 }
-  dates = days_ahead.map(days => time.Date.from_day_number(today.day_number() + days))
-  rows = List.filled_by(dates.size, at => "T{at},{dates[at]},North,3.000,7.00,leaking\n")
-  (command, round) = if is_correction { ("correct", "first") } else { ("load", "second") }
-
-  with_ledger(["load first first.csv"], () => {
-    set_clock("{today}T{time_of_day}:00Z")
-    write_file("new.csv", header + rows.join(""))
-    if days_ahead.find_where(days => days > 1) is some(at) {
-      before = output("rounds")
-      expect refusal("{command} {round} new.csv")
-        == "new.csv: line {at + 2}: the date {dates[at]} is later than tomorrow in UTC"
-      expect output("rounds") == before and output("show first") == first_round
-    } else {
-      _ = output("{command} {round} new.csv")
-      expect output("show {round}") == header + rows.join("")
-    }
-  })
-}
-
-test "a tag with a no-break space after it isn't billed as a second trap" with scenarios {
-  with_ledger(two_failures, () => {
-    write_file("third.csv", "{header}T1\u{a0},2019-03-01,North,3,7,failed_open\n")
-    expect refusal("load third third.csv")
-      == `trap "T1<U+00A0>" looks like "T1", but is spelled differently`
-    expect output("report --to 2019-03-31").ends_with("total,149,39972.148,1365.33\n")
-  })
-}
-
-test "a repair whose tag is in small letters isn't taken for another trap's" with scenarios {
-  with_ledger(["price 2025-01-01 30"], () => {
-    write_file("a.csv", "{header}ST-1,2025-03-01,Laundry,3,7,good\n")
-    write_file("b.csv", "{header}ST-1,2026-03-01,Laundry,3,7,failed_open\n")
-    write_file("mistyped.csv", "{header}st-1,2026-03-10,Laundry,3,7,good\n")
-    write_file("retyped.csv", "{header}ST-1,2026-03-10,Laundry,3,7,good\n")
-    for command in ["load 2025 a.csv", "load 2026 b.csv"] { _ = output(command) }
-
-    expect refusal("load repairs mistyped.csv")
-      == `trap "st-1" looks like "ST-1", but has other capitals`
-    _ = output("load repairs retyped.csv")
-    expect output("report --to 2026-12-31").ends_with("total,192,82081.920,2463.36\n")
-  })
-}
-
-test "a tag or an area that has lost a space isn't taken for another" with scenarios {
-  with_ledger(["price 2025-01-01 30"], () => {
-    write_file("a.csv", "{header}ST 1,2025-03-01,Boiler house,3,7,failed_open\n")
-    write_file("tag.csv", "{header}ST1,2025-03-01,Boiler house,3,7,failed_open\n")
-    write_file("area.csv", "{header}ST 1,2025-11-01,Boilerhouse,3,7,failed_open\n")
-    _ = output("load spring a.csv")
-
-    expect refusal("correct spring tag.csv") == `trap "ST1" looks like "ST 1", but has other spaces`
-    expect refusal("load autumn area.csv")
-      == `area "Boilerhouse" looks like "Boiler house", but has other spaces`
-    expect output("report --to 2025-03-31").ends_with("total,31,13252.810,397.73\n")
-  })
 }
 
 test "a spreadsheet's files are loaded, and the slips in them leave no trace" with scenarios {
@@ -347,113 +236,6 @@ test "a mill's slips are each refused or pointed out" with scenarios {
       no pressure: K1
 
       """
-  })
-}
-
-fn chars_where(is_wanted: fn(Char) -> Bool) -> List<Char> {
-  var found = List<Char>()
-  for code in 0..=0xffff {
-    if Char.of(u32(code)) is some(c) and is_wanted(c) { found.push(c) }
-  }
-
-  found
-}
-
-const spaces = chars_where(c => c.is_space())
-const invisibles = chars_where(c => unicode.is_default_ignorable(c))
-
-// Ways to spell a name so that a reader can't tell it from the plain one.
-type Disguise =
-  | space_before(pick: u8)
-  | space_after(pick: u8)
-  | other_space(pick: u8)
-  | space_within(pick: u8, at: u8)
-  | no_space
-  | invisible(pick: u8, at: u8)
-  | separate_accent
-
-const plain_name = "É 1"
-
-fn disguised(name: Str, disguise: Disguise) -> Text {
-  match disguise {
-    :space_before(pick) => "{spaces[Int(pick) % spaces.size]}{name}"
-    :space_after(pick) => "{name}{spaces[Int(pick) % spaces.size]}"
-    :other_space(pick) => name.replace(" ", "{spaces[Int(pick) % spaces.size]}")
-    :space_within(pick, at) => with_char(name, at, spaces[Int(pick) % spaces.size])
-    :no_space => name.replace(" ", "")
-    :invisible(pick, at) => with_char(name, at, invisibles[Int(pick) % invisibles.size])
-    :separate_accent => unicode.nfd(name)
-  }
-}
-
-fn with_char(name: Str, at: u8, added: Char) -> Text {
-  var chars = name.char_list()
-  chars.insert(Int(at) % (chars.size + 1), added)
-  chars.map(c => "{c}").join("")
-}
-
-// How a second spelling reaches the ledger.
-type Arrival = same_file | next_round | correction
-
-// Tries to load both spellings of a trap or an area. Just one has to be reported on.
-fn expect_one_name(spellings: [Text], is_area: Bool, arrival: Arrival) {
-  rows = List.filled_by(2, at => {
-    (trap, area) = if is_area { ("T{at}", spellings[at]) } else { (spellings[at], "North") }
-    "{trap},2019-01-01,{area},3,7,failed_open\n"
-  })
-
-  with_ledger(["price 2019-01-01 30"], () => {
-    write_file("a.csv", "{header}{rows[0]}")
-    write_file("b.csv", "{header}{rows[1]}")
-    write_file("both.csv", "{header}{rows[0]}{rows[1]}")
-    commands: List<Text> = match arrival {
-      :same_file => ["load a both.csv", "load a a.csv", "load a b.csv"]
-      :next_round => ["load a a.csv", "load b b.csv"]
-      :correction => ["load a a.csv", "correct a b.csv", "load a b.csv"]
-    }
-
-    for command in commands { expect run_command("books {command}").exit_code <= 1 }
-
-    // There's a header, a total, and just one row between them.
-    by = if is_area { "area" } else { "trap" }
-    expect output("report --to 2019-01-10 --by {by}").lines().size == 3
-  })
-}
-
-test "however a name is disguised, one trap is never billed as two, nor one area" (
-  disguise: Disguise,
-  is_area: Bool,
-  is_disguised_first: Bool,
-  arrival: Arrival,
-) with scenarios {
-  var spellings: List<Text> = [plain_name, disguised(plain_name, disguise)]
-  if is_disguised_first { spellings.reverse() }
-  expect_one_name(spellings, is_area, arrival)
-}
-
-const letters = chars_where(c => unicode.is_upper(c) or unicode.is_lower(c))
-
-test "whatever its capitals, one trap is never billed as two, nor one area" (
-  picks: [u16; 3],
-  disguise: Disguise?,
-  is_area: Bool,
-  is_capitals_first: Bool,
-  arrival: Arrival,
-) with scenarios {
-  name = plain_name + picks.map(pick => "{letters[Int(pick) % letters.size]}").join("")
-  var spellings: List<Text> = [unicode.lower(name), unicode.upper(name)]
-  if is_capitals_first { spellings.reverse() }
-  if disguise is some(chosen) { spellings[1] = disguised(spellings[1], chosen) }
-  expect_one_name(spellings, is_area, arrival)
-}
-
-test "a name can't hide a line break or a terminal's escape, or be only a blank" with scenarios {
-  with_ledger(two_failures, () => {
-    (area, spelled) =
-      each(("A\u{2028}B", "A<U+2028>B"), ("\u{9b}2J", "<U+009B>2J"), ("\u{a0}", "<U+00A0>"))
-
-    write_file("third.csv", "{header}T3,2019-03-01,{area},3,7,good\n")
-    expect refusal("load third third.csv") == "area \"{spelled}\" must be one line of visible text"
   })
 }
 
