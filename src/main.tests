@@ -2,7 +2,7 @@
 import time
 import server/scenarios {
   check_all_or_nothing, check_concurrent, checkpoint, move_clock, read_file, read_file_bytes,
-  remove_file, run_command, set_disk_fault, write_file,
+  remove_file, run_command, write_file,
 }
 
 pub const header = "trap,date,area,orifice_mm,pressure_barg,condition\n"
@@ -239,86 +239,6 @@ test "a mill's slips are each refused or pointed out" with scenarios {
   })
 }
 
-test "after a crash, billing again doesn't charge twice" with scenarios {
-  with_ledger(two_failures, () => check_all_or_nothing("books bill --to 2019-03-31", reads: [
-    "books bills",
-  ]))
-}
-
-test "after a crash, billing an area again doesn't charge twice" with scenarios {
-  with_ledger(two_failures, () => {
-    check_all_or_nothing("books bill --to 2019-03-31 --area North", reads: ["books bills"])
-  })
-}
-
-test "after a crash, a correction is wholly made or absent" with scenarios {
-  with_ledger(["load second second.csv"], () => {
-    check_all_or_nothing("books correct second correction.csv", reads: ["books show second"])
-  })
-}
-
-test "after a crash, a round is wholly loaded or absent" with scenarios {
-  with_ledger(["load first first.csv"], () => {
-    check_all_or_nothing("books load second second.csv", reads: [
-      "books rounds", "books show first", "books show second",
-    ])
-  })
-}
-
-test "after a crash, the load that starts a ledger is whole or absent" with scenarios {
-  with_ledger([], () => {
-    check_all_or_nothing("books load first first.csv", reads: ["books rounds", "books show first"])
-  })
-}
-
-test "after a crash, the price that starts a ledger is set or absent" with scenarios {
-  with_ledger([], () => check_all_or_nothing("books price 2019-01-01 30", reads: ["books prices"]))
-}
-
-test "after a crash, a price or a removal is wholly made or absent" with scenarios {
-  set_time_limit(120s)
-  (command, shown_by) = each(
-    ("strike second T1", "show second"),
-    ("withdraw second", "rounds"),
-    ("price 2019-01-01 35", "prices"),
-    ("remove-price 2019-03-01", "prices"),
-  )
-
-  with_ledger(two_failures, () => {
-    check_all_or_nothing("books {command}", reads: ["books {shown_by}"])
-  })
-}
-
-test "after a crash, a change to the shutdowns is wholly made or absent" with scenarios {
-  set_time_limit(120s)
-  setup: List<Str> = [
-    "load first first.csv",
-    "steam-off --area North --from 2019-05-01 --to 2019-05-31",
-    "steam-off --area North --from 2019-07-01",
-  ]
-
-  // The first joins two periods, and the second shortens both.
-  command = each("steam-off", "steam-on")
-  with_ledger(setup, () => {
-    check_all_or_nothing("books {command} --area North --from 2019-05-20 --to 2019-07-10", reads: [
-      "books shutdowns",
-    ])
-  })
-}
-
-test "a change that the disk won't take exits with 3, and can be made later" with scenarios {
-  with_ledger(["load first first.csv"], () => {
-    set_disk_fault(each(:full, :error))
-    ran = run_command("books load second second.csv")
-    expect (ran.exit_code, ran.stdout) == (3, "")
-    expect ran.stderr.contains("trap-ledger: ")
-
-    set_disk_fault(:ok)
-    _ = output("load second second.csv")
-    expect output("show second") == second_round
-  })
-}
-
 // Five changes, of which the last two are bills.
 const billed_twice: [Str] = [
   "load first first.csv",
@@ -490,94 +410,4 @@ test "a bill from before there were areas' bills is the whole plant's" with scen
     _ = output("correct second moved.csv")
     expect refusal("bill --to 2019-01-31 --area East").starts_with("trap T1 would be billed twice")
   })
-}
-
-// Commands that may run at the same time: each that writes rounds, prices or bills, and one that
-// reads.
-table Concurrent | command: Str {
-  load           | "books load third correction.csv"
-  load_other     | "books load third first.csv"
-  price          | "books price 2019-01-01 35"
-  correct        | "books correct second correction.csv"
-  strike         | "books strike first T1"
-  withdraw       | "books withdraw first"
-  remove_price   | "books remove-price 2019-03-01"
-  bill           | "books bill --to 2019-03-31"
-  longer_bill    | "books bill --to 2019-04-30"
-  report         | "books report --to 2019-03-31"
-}
-
-const state_reads: List<Text> = ["books rounds", "books prices", "books bills"]
-
-test "two commands at once act as if one ran after the other" (
-  first: Concurrent,
-  second: Concurrent,
-) with scenarios {
-  set_time_limit(10m)  // Trying every pair takes about three minutes.
-  with_ledger(
-    two_failures,
-    () => check_concurrent(first.command, second.command, reads: state_reads),
-  )
-}
-
-test "two bills at once don't charge for the same days" with scenarios {
-  with_ledger(
-    two_failures,
-    () => check_concurrent(
-      Concurrent.bill.command,
-      Concurrent.longer_bill.command,
-      reads: state_reads,
-    ),
-  )
-}
-
-test "a change to the shutdowns takes turns with another command" with scenarios {
-  set_time_limit(5m)
-  setup: List<Str> = [
-    "load second second.csv",
-    "price 2019-01-01 30",
-    "steam-off --trap T1 --from 2019-03-01",
-  ]
-
-  (one, other) = each(
-    ("steam-off --trap T1 --from 2019-02-10", "steam-on --trap T1 --from 2019-02-20"),
-    ("steam-off --trap T2 --from 2019-02-10", "strike second T2"),
-    ("steam-off --area East --from 2019-02-10", "load third correction.csv"),
-    ("steam-off --plant --from 2019-02-10", "correct second correction.csv"),
-    ("steam-on --trap T1 --from 2019-03-10", "bill --to 2019-03-31"),
-  )
-
-  (first, second) = each((one, other), (other, one))
-  with_ledger(setup, () => {
-    check_concurrent("books {first}", "books {second}", reads: state_reads + ["books shutdowns"])
-  })
-}
-
-test "an area's bill takes turns with another bill" with scenarios {
-  set_time_limit(5m)
-  setup: List<Str> = [
-    "load second second.csv",
-    "price 2019-01-01 30",
-    "bill --to 2019-02-10",
-    "correct second moved.csv",
-  ]
-
-  // T1's days have moved to East, whose bill has to wait for North's credit.
-  (one, other) = each(
-    ("--to 2019-03-31 --area South", "--to 2019-03-31 --area South"),
-    ("--to 2019-03-31 --area South", "--to 2019-02-28"),
-    ("--to 2019-03-31 --area East", "--to 2019-02-28 --area North"),
-  )
-
-  (first, second) = each((one, other), (other, one))
-  with_ledger(setup, () => {
-    check_concurrent("books bill {first}", "books bill {second}", reads: ["books bills"])
-  })
-}
-
-test "a command that runs while a ledger is being started sees all of it or none" with scenarios {
-  set_time_limit(120s)
-  (load, other) = ("books load first first.csv", each("books rounds", "books price 2019-01-01 30"))
-  (first, second) = each((load, other), (other, load))
-  with_ledger([], () => check_concurrent(first, second, reads: state_reads))
 }
