@@ -65,82 +65,18 @@ pub fn refusal(command: Str) -> Text {
   ran.stderr.trim_prefix("trap-ledger: ").trim_suffix("\n")
 }
 
+// Why a load or a correction is refused. It has to leave the rounds as they were, and can't start a
+// ledger.
+pub fn refusal_without_trace(command: Str) -> Text {
+  before = run_command("books rounds")
+  why = refusal(command)
+  expect run_command("books rounds") == before
+  why
+}
+
 pub fn set_clock(to: Str) {
   now = time.parse(to) else panic("it's a time")
   move_clock(now - Moment.from_ms(checkpoint().at))
-}
-
-test "a spreadsheet's files are loaded, and the slips in them leave no trace" with scenarios {
-  with_ledger([], () => {
-    write_file(
-      "a.csv",
-      """
-        {header.trim()},notes,notes
-        ST-1,2026-03-01,Laundry,3,7,failed_open,loud,by the door
-        ,,,,,,,
-        ST-2,2026-03-02,Färberei,3,7,good,,
-         , ,,,,,,
-        ,,,,,,,
-
-        """,
-    )
-    expect output("load 2026 a.csv") == "loaded 2026: 2 entries, from 2026-03-01 to 2026-03-02\n"
-
-    write_file("b.csv", "{header}st-1,2026-03-10,Laundry,3,7,good\n")
-    expect refusal("load repairs b.csv") == `trap "st-1" looks like "ST-1", but has other capitals`
-
-    write_file("c.csv", "{header}ST-3,2026-03-02,FÄRBEREI,3,7,leaking\n")
-    expect refusal("correct 2026 c.csv")
-      == `area "FÄRBEREI" looks like "Färberei", but has other capitals`
-
-    write_file(
-      "d.csv",
-      """
-        {header}ST-4,2026-03-02,Laundry,3,7,good
-        ST-1,2062-03-01,Laundry,3,7,failed_open
-
-        """,
-    )
-    expect refusal("correct 2026 d.csv")
-      == "d.csv: line 3: the date 2062-03-01 is later than tomorrow in UTC"
-
-    write_file(
-      "e.csv",
-      """
-        {header}ST2,2026-03-11,Laundry,3,7,good
-        ST-1,2026-03-10,Laundry,3,7,good
-        ST-10,2026-03-12,Laundry,3,7,good
-        ,,,,,
-
-        """,
-    )
-    expect output("load repairs e.csv")
-      == "loaded repairs: 3 entries, from 2026-03-10 to 2026-03-12\nnew trap: ST-10\nnew trap: ST2\n"
-
-    write_file(
-      "f.csv",
-      """
-        {header.trim()},notes
-        ST-1,2026-09-01,Laundry,3,7,good,
-        ,,,,,,
-        ,,,,,,the one behind the dryer leaks
-
-        """,
-    )
-    expect refusal("load autumn f.csv")
-      == "f.csv: trap: must be one line of text, with no space at either end, on line 4"
-
-    write_file("g.csv", "{header.trim()},condition\nST-1,2026-09-01,Laundry,3,7,good,leaking\n")
-    expect refusal("load autumn g.csv")
-      == "g.csv: two columns have the same name, condition, on line 1"
-
-    expect output("rounds") == """
-      round,entries,first_survey,last_survey
-      2026,2,2026-03-01,2026-03-02
-      repairs,3,2026-03-10,2026-03-12
-
-      """
-  })
 }
 
 test "a mill's slips are each refused or pointed out" with scenarios {

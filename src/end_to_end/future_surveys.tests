@@ -1,7 +1,10 @@
 // Surveys that are dated later than they could have been made.
 import time
 import server/scenarios { move_clock, write_file }
-import ../main { first_round, header, output, refusal, set_clock, with_ledger }
+import ../main {
+  first_round, header, output, refusal, refusal_without_trace, set_clock, with_ledger,
+}
+import ./sites { with_dye_works }
 
 test "a failure that's typed as 2062 for 2026 is refused, and doesn't go unbilled" with scenarios {
   with_ledger(["price 2025-01-01 30"], () => {
@@ -15,6 +18,21 @@ test "a failure that's typed as 2062 for 2026 is refused, and doesn't go unbille
       == "mistyped.csv: line 2: the date 2062-03-01 is later than tomorrow in UTC"
     _ = output("load 2026 retyped.csv")
     expect output("bill --to 2026-12-31") == "issued bill 1, to 2026-12-31\n"
+  })
+}
+
+test "a correction that has one future survey is refused whole" with scenarios {
+  with_dye_works(() => {
+    write_file(
+      "d.csv",
+      """
+        {header}ST-4,2026-03-02,Laundry,3,7,good
+        ST-1,2062-03-01,Laundry,3,7,failed_open
+
+        """,
+    )
+    expect refusal_without_trace("correct 2026 d.csv")
+      == "d.csv: line 3: the date 2062-03-01 is later than tomorrow in UTC"
   })
 }
 

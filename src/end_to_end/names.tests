@@ -1,7 +1,10 @@
 // Names that a reader would take for one another.
 import unicode
 import server/scenarios { run_command, write_file }
-import ../main { correction, header, output, refusal, two_failures, with_ledger }
+import ../main {
+  correction, header, output, refusal, refusal_without_trace, two_failures, with_ledger,
+}
+import ./sites { with_dye_works }
 
 test "a tag with a no-break space after it isn't billed as a second trap" with scenarios {
   with_ledger(two_failures, () => {
@@ -24,6 +27,22 @@ test "a repair whose tag is in small letters isn't taken for another trap's" wit
       == `trap "st-1" looks like "ST-1", but has other capitals`
     _ = output("load repairs retyped.csv")
     expect output("report --to 2026-12-31").ends_with("total,192,82081.920,2463.36\n")
+  })
+}
+
+test "a load that has a tag in other capitals is refused" with scenarios {
+  with_dye_works(() => {
+    write_file("b.csv", "{header}st-1,2026-03-10,Laundry,3,7,good\n")
+    expect refusal_without_trace("load repairs b.csv")
+      == `trap "st-1" looks like "ST-1", but has other capitals`
+  })
+}
+
+test "a correction that has an area in other capitals is refused" with scenarios {
+  with_dye_works(() => {
+    write_file("c.csv", "{header}ST-3,2026-03-02,FÄRBEREI,3,7,leaking\n")
+    expect refusal_without_trace("correct 2026 c.csv")
+      == `area "FÄRBEREI" looks like "Färberei", but has other capitals`
   })
 }
 
