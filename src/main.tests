@@ -1,6 +1,7 @@
-// These tests run the real main on a simulated machine.
+// The helpers and fixtures for tests that run the real main on a simulated machine. Those tests are
+// in end_to_end/, which has a file for each subject.
 import time
-import server/scenarios { checkpoint, move_clock, read_file_bytes, run_command, write_file }
+import server/scenarios { checkpoint, move_clock, read_file_bytes, run_command }
 
 pub const header = "trap,date,area,orifice_mm,pressure_barg,condition\n"
 
@@ -77,97 +78,4 @@ pub fn refusal_without_trace(command: Str) -> Text {
 pub fn set_clock(to: Str) {
   now = time.parse(to) else panic("it's a time")
   move_clock(now - Moment.from_ms(checkpoint().at))
-}
-
-test "a mill's slips are each refused or pointed out" with scenarios {
-  with_ledger([], () => {
-    write_file(
-      "a.csv",
-      """
-        {header.trim()},make,model,by
-        T1,2025-03-01,Laundry,3,7,good,Spirax,TD42,AB
-        T2,2025-03-01,Laundry,3,7,good,Gestra,",CD
-        T3,2025-03-01,Laundry,3,7,failed_open,",","
-
-        """,
-    )
-    expect refusal("load spring a.csv")
-      == "a.csv: line 3: a quote runs on into another row, so close it or double it"
-
-    write_file(
-      "b.csv",
-      """
-        {header.trim()},make,model
-        T1,2025-03-01,Laundry,3,7,good,"
-        T2,2025-03-01,Laundry,3,7,failed_open,",
-
-        """,
-    )
-    expect refusal("load spring b.csv")
-      == "b.csv: line 2: a quote runs on into another row, so close it or double it"
-
-    write_file(
-      "c.csv",
-      """
-        {header.trim()},notes,by
-        ST 1,2025-03-01,Boiler house,3,7,failed_open,"Loud, and hot.
-        Needs a ladder, a 2"" wrench and a gasket.",AB
-        H1,2025-03-01,Heating,3,7,failed_open,,AB
-        T1,2025-03-01,Laundry,3,7,good,,CD
-
-        """,
-    )
-    expect output("load spring c.csv")
-      == "loaded spring: 3 entries, from 2025-03-01 to 2025-03-01\n"
-
-    write_file("d.csv", "{header}ST1,2025-03-01,Boiler house,3,7,failed_open\n")
-    expect refusal("correct spring d.csv") == `trap "ST1" looks like "ST 1", but has other spaces`
-
-    write_file("e.csv", "{header}ST 1,2025-07-01,BoilerHouse,3,7,failed_open\n")
-    expect refusal("load summer e.csv")
-      == `area "BoilerHouse" looks like "Boiler house", but has other spaces`
-
-    _ = output("steam-off --area Heating --from 2025-05-01 --to 2025-09-30")
-    write_file(
-      "f.csv",
-      """
-        {header}T1,2025-07-01,Laundy,3,7,failed_open
-        T2,2025-07-01,Laundy,3,0,good
-        K1,2025-07-02,Kitchen,3,0,leaking
-        H1,2025-07-01,Heating,3,0,failed_open
-        H2,2025-07-01,Heating,3,7,leaking
-        ST 1,2025-07-03,Boiler house,3,0,failed_closed
-
-        """,
-    )
-    expect output("load summer f.csv") == """
-      loaded summer: 6 entries, from 2025-07-01 to 2025-07-03
-      new trap: H2
-      new trap: K1
-      new trap: T2
-      new area: Kitchen
-      new area: Laundy
-      steam is off: H2
-      no pressure: H1
-      no pressure: K1
-
-      """
-
-    write_file(
-      "g.csv",
-      """
-        {header}T1,2025-07-01,Laundry,3,7,failed_open
-        K1,2025-07-02,Canteen,3,0.00,leaking
-        H1,2025-07-01,Heating,3,7,failed_open
-
-        """,
-    )
-    expect output("correct summer g.csv") == """
-      corrected summer: 3 entries, from 2025-07-01 to 2025-07-02, of which 0 new
-      new area: Canteen
-      steam is off: H1
-      no pressure: K1
-
-      """
-  })
 }

@@ -4,7 +4,7 @@ import server/scenarios { run_command, write_file }
 import ../main {
   correction, header, output, refusal, refusal_without_trace, two_failures, with_ledger,
 }
-import ./sites { with_dye_works }
+import ./sites { with_dye_works, with_mill }
 
 test "a tag with a no-break space after it isn't billed as a second trap" with scenarios {
   with_ledger(two_failures, () => {
@@ -57,6 +57,22 @@ test "a tag or an area that has lost a space isn't taken for another" with scena
     expect refusal("load autumn area.csv")
       == `area "Boilerhouse" looks like "Boiler house", but has other spaces`
     expect output("report --to 2025-03-31").ends_with("total,31,13252.810,397.73\n")
+  })
+}
+
+test "a correction that has a tag with other spaces is refused" with scenarios {
+  with_mill(() => {
+    write_file("d.csv", "{header}ST1,2025-03-01,Boiler house,3,7,failed_open\n")
+    expect refusal_without_trace("correct spring d.csv")
+      == `trap "ST1" looks like "ST 1", but has other spaces`
+  })
+}
+
+test "a load that has an area with other spaces and capitals is refused" with scenarios {
+  with_mill(() => {
+    write_file("e.csv", "{header}ST 1,2025-07-01,BoilerHouse,3,7,failed_open\n")
+    expect refusal_without_trace("load summer e.csv")
+      == `area "BoilerHouse" looks like "Boiler house", but has other spaces`
   })
 }
 

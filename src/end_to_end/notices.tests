@@ -2,6 +2,7 @@
 import rules/survey { Condition }
 import server/scenarios { run_command, write_file }
 import ../main { header, output, with_ledger }
+import ./sites { with_mill }
 
 // The names in the notices that have this label.
 fn noticed(printed: Str, label: Str) -> List<Text> {
@@ -236,5 +237,63 @@ test "a trap that's found passing steam has a loss on that day, or else just one
 
     expect no_pressure.is_sorted()
     expect output(command) == "no change: the ledger has that already\n"
+  })
+}
+
+// Shuts the mill's heating down, and loads a round that has every kind of notice. Returns what the
+// load prints.
+fn load_mill_summer() -> Text {
+  _ = output("steam-off --area Heating --from 2025-05-01 --to 2025-09-30")
+  write_file(
+    "f.csv",
+    """
+      {header}T1,2025-07-01,Laundy,3,7,failed_open
+      T2,2025-07-01,Laundy,3,0,good
+      K1,2025-07-02,Kitchen,3,0,leaking
+      H1,2025-07-01,Heating,3,0,failed_open
+      H2,2025-07-01,Heating,3,7,leaking
+      ST 1,2025-07-03,Boiler house,3,0,failed_closed
+
+      """,
+  )
+  output("load summer f.csv")
+}
+
+test "a load prints its four kinds of notice in order" with scenarios {
+  with_mill(() => {
+    expect load_mill_summer() == """
+      loaded summer: 6 entries, from 2025-07-01 to 2025-07-03
+      new trap: H2
+      new trap: K1
+      new trap: T2
+      new area: Kitchen
+      new area: Laundy
+      steam is off: H2
+      no pressure: H1
+      no pressure: K1
+
+      """
+  })
+}
+
+test "a correction prints its three kinds of notice in order" with scenarios {
+  with_mill(() => {
+    _ = load_mill_summer()
+    write_file(
+      "g.csv",
+      """
+        {header}T1,2025-07-01,Laundry,3,7,failed_open
+        K1,2025-07-02,Canteen,3,0.00,leaking
+        H1,2025-07-01,Heating,3,7,failed_open
+
+        """,
+    )
+    expect output("correct summer g.csv") == """
+      corrected summer: 3 entries, from 2025-07-01 to 2025-07-02, of which 0 new
+      new area: Canteen
+      steam is off: H1
+      no pressure: K1
+
+      """
   })
 }

@@ -22,3 +22,24 @@ pub fn with_dye_works(scene: fn()) {
     scene()
   })
 }
+
+// Round spring has ST 1 in Boiler house, H1 in Heating and T1 in Laundry. Its file has a note of
+// two lines.
+pub fn with_mill(scene: fn()) {
+  with_ledger([], () => {
+    write_file(
+      "c.csv",
+      """
+        {header.trim()},notes,by
+        ST 1,2025-03-01,Boiler house,3,7,failed_open,"Loud, and hot.
+        Needs a ladder, a 2"" wrench and a gasket.",AB
+        H1,2025-03-01,Heating,3,7,failed_open,,AB
+        T1,2025-03-01,Laundry,3,7,good,,CD
+
+        """,
+    )
+    expect output("load spring c.csv")
+      == "loaded spring: 3 entries, from 2025-03-01 to 2025-03-01\n"
+    scene()
+  })
+}
