@@ -1,6 +1,7 @@
 // `losses` and `report`.
 import server/scenarios { run_command }
 import ../main { output, refusal, two_failures, with_ledger }
+import ./sites { with_yard }
 
 test "losses are listed with their onsets" with scenarios {
   with_ledger(two_failures, () => {
@@ -61,5 +62,31 @@ test "a report that can't be right is refused" with scenarios {
     ] {
       expect run_command("books {command}").exit_code == 2
     }
+  })
+}
+
+test "a report that lacks a price is given once the loss that needed it is struck" with scenarios {
+  with_yard(() => {
+    expect output("price 2025-04-01 30") == "steam costs 30.00 a tonne from 2025-04-01\n"
+    expect refusal("report --to 2025-12-31")
+      == "steam was lost on 2025-03-01, but no price was in force"
+
+    expect output("strike spring T2") == "struck T2 from spring\n"
+    expect output("report --to 2025-12-31 --by trap --by quarter") == """
+      trap,quarter,trap_days,steam_kg,cost
+      007,2025-Q2,30,12825.300,384.90
+      007,2025-Q3,92,39330.920,1180.36
+      007,2025-Q4,92,39330.920,1180.36
+      total,,214,91487.140,2745.62
+
+      """
+  })
+}
+
+test "a report whose dates are out of order says so" with scenarios {
+  with_yard(() => {
+    ran = run_command("books report --from 2025-12-31 --to 2025-12-30")
+    expect (ran.exit_code, ran.stdout) == (2, "")
+    expect ran.stderr.contains("--from is after --to")
   })
 }

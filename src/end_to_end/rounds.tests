@@ -1,6 +1,7 @@
 // Starting a ledger, and loading, listing and correcting its rounds.
 import server/scenarios { read_file_bytes, run_command, write_file }
 import ../main { correction, header, output, refusal, second_round, two_failures, with_ledger }
+import ./sites { with_yard }
 
 test "a folder with no ledger isn't taken for an empty one" with scenarios {
   with_ledger([], () => {
@@ -26,6 +27,16 @@ test "a round is loaded, listed and shown" with scenarios {
       round,entries,first_survey,last_survey
       first,2,2019-01-01,2019-01-01
       second,2,2019-02-01,2019-02-02
+
+      """
+  })
+}
+
+test "show marks a tag that a spreadsheet would take for a number" with scenarios {
+  with_yard(() => {
+    expect output("show autumn") == """
+      {header}"'007","2025-09-02","Dyehouse","3.000","7.00","failed_open"
+      T2,2025-09-02,Stores,3.000,7.00,failed_closed
 
       """
   })

@@ -43,3 +43,31 @@ pub fn with_mill(scene: fn()) {
     scene()
   })
 }
+
+// 007 is good in round spring and failed open in autumn, and T2 leaking and then failed closed. The
+// first file has CR LF line endings and a padded tag, and each has its own order of columns.
+pub fn with_yard(scene: fn()) {
+  with_ledger([], () => {
+    write_file(
+      "a.csv",
+      "condition,trap,area,date,pressure_barg,orifice_mm\r\n"
+        + "good,007,Dyehouse,2025-03-01,7,3\r\n"
+        + "leaking, T2 ,Stores,2025-03-01,7,3\r\n",
+    )
+    expect output("load spring a.csv")
+      == "loaded spring: 2 entries, from 2025-03-01 to 2025-03-01\n"
+
+    write_file(
+      "b.csv",
+      """
+        trap,date,area,orifice_mm,pressure_barg,condition
+        T2,2025-09-02,Stores,3,7,failed_closed
+        007,2025-09-02,Dyehouse,3,7,failed_open
+
+        """,
+    )
+    expect output("load autumn b.csv")
+      == "loaded autumn: 2 entries, from 2025-09-02 to 2025-09-02\n"
+    scene()
+  })
+}
