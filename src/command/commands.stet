@@ -13,10 +13,11 @@ import rules/moved_days { StillCharged }
 import rules/prices { NoPrice }
 import rules/report { Grouping, Query }
 import rules/shutdowns { Place }
-import rules/survey { Name, Survey }
+import rules/survey { Name }
 import storage/store
 import ./arguments { Command, Report, Shutdown, span }
-import ./new_names { BadName, is_held, is_surveyed, new_areas, new_traps }
+import ./new_names { BadName, is_held, is_surveyed }
+import ./notices
 import ./round_file
 import ./tables
 
@@ -77,84 +78,31 @@ fn carry_out(folder: Path, command: Command) -> Text {
   }
 }
 
-// It lists the new traps, since a tag that's mistyped as ST1 for ST-1 can't be told from one.
 fn load(folder: Path, round: Name, entries: Round) -> Text {
-  var notices = ""
+  var notice_lines = ""
   outcome = store.change(folder, ledger => {
     new_names.check(ledger, round, entries)
-    if not ledger.rounds.is_empty() {
-      notices = notice_lines("new trap", new_traps(ledger, entries))
-    }
-
-    notices += warnings(ledger, entries)
+    notice_lines = notices.of_load(ledger, entries)
     :load(round, entries)
   })
 
-  confirm(outcome, "loaded {round}: {describe(entries)}{notices}")
+  confirm(outcome, "loaded {round}: {describe(entries)}{notice_lines}")
 }
 
 // It says how many entries were added, since a mistyped tag adds one in place of replacing it.
 fn correct(folder: Path, round: Name, entries: Round) -> Text {
-  var added = 0, notices = ""
+  var added = 0, notice_lines = ""
   outcome = store.change(folder, ledger => {
     new_names.check(ledger, round, entries)
     if ledger.rounds.get(round) is some(loaded) {
       added = entries.count((trap, _) => not loaded.has(trap))
     }
 
-    notices = warnings(ledger, entries)
+    notice_lines = notices.of_correction(ledger, entries)
     :correct(round, entries)
   })
 
-  confirm(outcome, "corrected {round}: {describe(entries)}, of which {added} new{notices}")
-}
-
-// The notices that both `load` and `correct` end with, of entries whose loss may miss its bill.
-fn warnings(ledger: Ledger, entries: Round) -> Text {
-  areas = if ledger.rounds.is_empty() { List<Name>() } else { new_areas(ledger, entries) }
-  notice_lines("new area", areas)
-    + notice_lines("steam is off", hidden_failures(ledger, entries))
-    + notice_lines("no pressure", failures_at_no_pressure(entries))
-}
-
-// The traps that these entries found passing steam on a day when it's recorded as off, in order of
-// their tags. Each may show a shutdown that somebody forgot to end.
-fn hidden_failures(ledger: Ledger, entries: Round) -> List<Name> {
-  claim every trap: Name {
-    result.has(trap)
-      == (entries.get(trap) is some(entry)
-        and entry.condition is :failed_open | :leaking
-        and entry.pressure > 0
-        and ledger.shutdowns.is_off(trap, entry.area, entry.day))
-  }
-
-  entries.keys().filter(trap => is_hidden(ledger, trap, entries[trap])).sorted()
-}
-
-fn is_hidden(ledger: Ledger, trap: Name, entry: Survey) -> Bool {
-  if entry.condition is :good | :failed_closed or entry.pressure == 0 { return false }
-  not ledger.shutdowns.is_on(trap, entry.area, entry.day)
-}
-
-// The traps that these entries found passing steam at 0 bar, in order of their tags. Each then
-// loses nothing, even once the steam is back.
-fn failures_at_no_pressure(entries: Round) -> List<Name> {
-  claim every trap: Name {
-    result.has(trap)
-      == (entries.get(trap) is some(entry)
-        and entry.condition is :failed_open | :leaking
-        and entry.pressure == 0)
-  }
-
-  entries.keys()
-    .filter(
-      trap => entries[trap].condition is :failed_open | :leaking and entries[trap].pressure == 0
-    )
-    .sorted()
-}
-
-fn notice_lines(label: Str, names: [Name]) -> Text {
-  names.map(name => "\n{label}: {name}").join("")
+  confirm(outcome, "corrected {round}: {describe(entries)}, of which {added} new{notice_lines}")
 }
 
 fn steam_off(folder: Path, asked: Shutdown) -> Text {

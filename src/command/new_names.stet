@@ -10,40 +10,6 @@ import rules/survey { Name }
 // The text says which name, and why.
 pub data BadName { problem: Text }
 
-// The traps of these entries that no round has, in order of their tags.
-pub fn new_traps(ledger: Ledger, entries: Round) -> List<Name> {
-  claim every trap: Name {
-    result.has(trap)
-      == (entries.has(trap) and every round: Name { ledger.entry(round, trap) is none })
-  }
-
-  entries.keys().filter(trap => not ledger.rounds.any((_, loaded) => loaded.has(trap))).sorted()
-}
-
-// The areas of these entries that no round has, once each and in order of their names.
-pub fn new_areas(ledger: Ledger, entries: Round) -> List<Name> {
-  claim every area: Name {
-    result.has(area)
-      == (has_area(entries, area)
-        and every _, loaded in ledger.rounds { not has_area(loaded, area) })
-  }
-
-  surveyed = ledger.rounds.map((_, loaded) => areas_of(loaded))
-  areas_of(entries).keys().filter(area => not surveyed.any(areas => areas.has(area))).sorted()
-}
-
-fn areas_of(entries: Round) -> Set<Name> {
-  claim every area: Name { result.has(area) == has_area(entries, area) }
-
-  var areas = Set<Name>()
-  for _, entry in entries { areas.add(entry.area) }
-  areas
-}
-
-spec fn has_area(entries: Round, area: Name) -> Bool {
-  any _, entry in entries { entry.area == area }
-}
-
 // Whether a round or a shutdown has this place's name.
 pub fn is_held(ledger: Ledger, place: Place) -> Bool {
   ledger.shutdowns.by_place.has(place) or is_surveyed(ledger, place)
