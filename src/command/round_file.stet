@@ -5,6 +5,7 @@ import time
 import rules/days { Day }
 import rules/ledger { Round }
 import rules/survey { BarGauge, Condition, Millimeters, Name, Survey }
+import ./stray_quotes { RunsOn }
 
 data Row {
   trap: Name,
@@ -27,6 +28,9 @@ pub fn parse(text: Str, today: Day) -> Round fails BadRound {
   entries = read_rows(text, today) catch e {
     match e {
       BadRound(bad) => fail bad
+      RunsOn(quote) => fail BadRound {
+        problem: "line {quote.line}: a quote runs on into another row, so close it or double it",
+      }
       csv.ParseError(cause) => fail BadRound { problem: "{cause}" }
       csv.RecordError(cause) => fail BadRound { problem: "{cause}" }
     }
@@ -76,7 +80,7 @@ fn each_row(text: Str, handle: fn(Row, Int) fails BadRound) {
 
     // This comes first, since any other fault in rows that have run together is due to the quote.
     if not reader.is_mid_row() or at == lines.size - 1 {
-      check_is_one_row(lines[row_start..at + 1], row_start + 1, reader.names.size)
+      stray_quotes.check(lines[row_start..at + 1], row_start + 1, reader.names.size)
       row_start = at + 1
     }
 
@@ -117,49 +121,6 @@ fn is_empty_row(cells: [Text]) -> Bool { cells.all(cell => trimmed(cell).is_empt
 
 // This is what `trim_cells` does.
 fn trimmed(cell: Str) -> Str { cell.trim_chars(ascii_set(" \t")) }
-
-// Two stray quotes, such as ditto marks, make one cell of all that's between them. So of the lines
-// that were read as one row, only one may look like a row. The header has `width` columns.
-fn check_is_one_row(lines: [Str], first_line: Int, width: Int) {
-  if lines.size == 1 { return }
-
-  var has_row = false, opened_on = first_line, begun = ""
-  for at, line in lines {
-    // A real note may split a row, so the lines on which cells open and close are also put
-    // together.
-    is_edge = line.replace(`""`, "").has('"')
-    if is_edge {
-      begun = if begun.is_empty() { line } else { "{begun},{line}" }
-    }
-
-    if looks_like_row(line, width) or (is_edge and looks_like_row(begun, width)) {
-      if has_row {
-        fail BadRound {
-          problem: "line {opened_on}: a quote runs on into another row, so close it or double it",
-        }
-      }
-
-      has_row = true
-      begun.clear()
-    }
-
-    if is_edge { opened_on = first_line + at }
-  }
-}
-
-// Every sound row does, however short, and so does the header. It trusts no quote, and so takes
-// each comma to end a cell.
-fn looks_like_row(line: Str, width: Int) -> Bool {
-  cells = line.split(',').list()
-  words = cells.map(cell => cell.trim_chars(ascii_set(" \t\"")))
-  first_quoted = cells.find_where(cell => cell.has('"'))
-
-  is_full = cells.size >= width
-  has_findings = words.any(word => Condition.from_name(word) is not none)
-    and words.any(word => word.to_float() is not none)
-  has_ditto = first_quoted is some(at) and at > 0 and trimmed(cells[at]) == `"`
-  is_full or has_findings or has_ditto or words.has("orifice_mm")
-}
 
 // Writes a round in order of its traps, as `parse` reads it.
 pub fn format(entries: Round) -> Text {
