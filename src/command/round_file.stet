@@ -1,10 +1,10 @@
 // A round as CSV, with a row for each trap.
 import csv
-import system
 import time
 import rules/days { Day }
 import rules/ledger { Round }
 import rules/survey { BarGauge, Condition, Millimeters, Name, Survey }
+import ./sheet { Sheet, trimmed }
 import ./stray_quotes { RunsOn }
 
 data Row {
@@ -67,33 +67,9 @@ fn read_rows(text: Str, today: Day) -> Round {
 // Passes on each row that isn't empty, with the line on which it begins.
 fn each_row(text: Str, handle: fn(Row, Int) fails BadRound) {
   options = csv.RecordOptions { trim_cells: true, unescape_formulas: true }
-  var reader = csv.named_line_reader_with(csv.Options {
-    header_rules: csv.HeaderRules { duplicate_names: :first },
-    max_row_bytes: system.no_limit,
-  })
-
-  lines = text.lines()
-  var row_start = 0
-  for at, line in lines {
-    had_header = not reader.names.is_empty()
-    step = reader.add_line(line)
-
-    // This comes first, since any other fault in rows that have run together is due to the quote.
-    if not reader.is_mid_row() or at == lines.size - 1 {
-      stray_quotes.check(lines[row_start..at + 1], row_start + 1, reader.names.size)
-      row_start = at + 1
-    }
-
-    match step {
-      :need_input => if not had_header { check_header(reader.names, reader.line) }
-      :row if is_empty_row(reader.row) => {}
-      :row => handle(reader.decode<Row>(options), reader.line)
-      :invalid(:wrong_cell_count) if is_empty_raw_row(reader.raw_lines()) => {}
-      :invalid(kind) => fail invalid_row(reader, kind)
-    }
-  }
-
-  if reader.end() is :invalid(kind) { fail invalid_row(reader, kind) }
+  var rows = Sheet.open(text)
+  check_header(rows.reader.names, rows.reader.line)
+  while rows.next_row() { handle(rows.reader.decode<Row>(options), rows.reader.line) }
 }
 
 // Only the columns that are ignored may share a name.
@@ -104,23 +80,6 @@ fn check_header(names: [Text], line: Int) {
     }
   }
 }
-
-fn invalid_row(reader: csv.LineReader, kind: csv.ErrorKind) -> csv.ParseError {
-  csv.ParseError { line: Size(reader.error_line()), kind }
-}
-
-// The reader keeps no cells of a row that isn't as wide as the header, so this reads it again.
-fn is_empty_raw_row(raw: [u8]) -> Bool {
-  text = raw.utf8() else panic("it's whole lines of a text")
-  var reader = csv.reader_with_blank_lines(text, ',')
-  rows = reader.read_all() catch _ { return false }  // It has a stray quote or CR.
-  rows.all(cells => is_empty_row(cells))
-}
-
-fn is_empty_row(cells: [Text]) -> Bool { cells.all(cell => trimmed(cell).is_empty()) }
-
-// This is what `trim_cells` does.
-fn trimmed(cell: Str) -> Str { cell.trim_chars(ascii_set(" \t")) }
 
 // Writes a round in order of its traps, as `parse` reads it.
 pub fn format(entries: Round) -> Text {

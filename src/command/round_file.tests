@@ -300,11 +300,11 @@ table Heading | cell: Str {
   space       | " "
 }
 
-type Sheet = List<SheetRow> where it.size <= 8
+type SheetRows = List<SheetRow> where it.size <= 8
 type IgnoredColumns = List<(Column, Heading)> where it.size <= 4
 
 test "empty rows and ignored columns change nothing, and no other row is skipped" (
-  sheet: Sheet,
+  rows: SheetRows,
   ignored: IgnoredColumns,
   is_crlf: Bool,
   is_ended: Bool,
@@ -313,7 +313,7 @@ test "empty rows and ignored columns change nothing, and no other row is skipped
   for (column, heading) in ignored { headings = with_cell(headings, column, heading.cell) }
 
   var lines: List<Text> = [headings], plain = Text(header)
-  for at, row in sheet {
+  for at, row in rows {
     match row {
       :entry => {
         var line = "T{at},2025-02-0{at + 1},A,3.000,7.00,leaking"
@@ -331,7 +331,7 @@ test "empty rows and ignored columns change nothing, and no other row is skipped
   }
 
   if is_ended { lines.push("") }
-  first_stray = sheet.find_where(row => row is :stray(_, _))
+  first_stray = rows.find_where(row => row is :stray(_, _))
   entries = parse_any_day(lines.join(if is_crlf { "\r\n" } else { "\n" })) catch e {
     if first_stray is some(at) {
       expect e.problem.ends_with("on line {at + 2}")
