@@ -44,36 +44,61 @@ pub fn has_ledger(folder: Path) -> Bool {
 fn is_blank(file: Path) -> Bool { io.stat(file) is not some(found) or found.size == 0 }
 
 // Returns the ledger as it stands, and writes nothing.
-pub fn read(folder: Path) -> Ledger { read_checked(folder).ledger }
+pub fn read(folder: Path) -> Ledger {
+  match take examine(folder) {
+    :sound(ledger) | :cut_and_accepted(ledger, _) => ledger
+    :refused(damage) => fail damage
+  }
+}
 
-fn read_checked(folder: Path) -> Replay {
+// What a ledger's files are found to be. An owner accepts a loss by lowering changes.count.
+type Verdict =
+  // server/wal can read the log, which has as many changes as are counted.
+  | sound(Ledger)
+  // server/wal can't, since it's cut short, but as many changes as are counted are left.
+  | cut_and_accepted(Ledger, CutLog)
+  // It has lost a change that's counted, or is damaged in another way.
+  | refused(error.Error)
+
+// It writes nothing. Damage is a verdict, so it fails only if the files can't be read at all.
+fn examine(folder: Path) -> Verdict {
   in_turn(() => {
     // The count is read first, since another run may add to the log and raise it meanwhile.
     count = record_count.read(folder)
-    replay = replay_whole(folder) catch error.Error { cause: :damaged, .. } { replay_cut(folder) }
-    replay.check_whole(folder, count)
-    replay
-  })
+    if read_sound(folder, count) is some(ledger) { return Verdict.sound(ledger) }
+    if cut_log.find(folder, log_name) is some(cut) {
+      return :cut_and_accepted(read_cut(folder, count, cut), cut)
+    }
+
+    // A log that was cut at the first look may have been mended by another run before the second.
+    :sound(read_sound(folder, count) else fail beyond_rescue())
+  }) catch e {
+    if e.cause is not :damaged { fail e }
+    :refused(e)
+  }
 }
 
-fn replay_whole(folder: Path) -> Replay {
+// Returns none if server/wal refuses the log.
+fn read_sound(folder: Path, count: Int?) -> Ledger? {
   var replay = Replay {}
-  wal.read(folder, log_name, record => replay.add(record))
-  replay
-}
-
-// Replays what's left of a log that server/wal has refused.
-fn replay_cut(folder: Path) -> Replay {
-  cut = cut_log.find(folder, log_name) else {
-    // Another run may have mended it meanwhile.
-    return replay_whole(folder) catch error.Error { cause: :damaged, .. } { fail beyond_rescue() }
+  wal.read(folder, log_name, record => replay.add(record)) catch e {
+    if e.cause is :damaged { return none }
+    fail e
   }
 
-  // Even in a ledger from before there were counts, only a count can accept the loss.
-  var replay = Replay { needs_count: true }
+  replay.check_count(folder, count)
+  replay.ledger
+}
+
+// Returns what's left of a cut log, and fails unless its loss has been accepted.
+fn read_cut(folder: Path, count: Int?, cut: CutLog) -> Ledger {
+  var replay = Replay {}
   if not cut.replay(record => replay.add(record)) { fail beyond_rescue() }
-  replay.cut = cut
-  replay
+
+  // Even in a ledger from before there were counts, only a count can accept the loss.
+  check_has_count(folder, count)
+  replay.check_count(folder, count)
+  replay.ledger
 }
 
 fn beyond_rescue() -> error.Error {
@@ -82,11 +107,15 @@ fn beyond_rescue() -> error.Error {
 
 // Lets server/wal open a cut log whose loss has been accepted.
 fn mend(folder: Path) {
-  claim before CutLog.mend(_) { Replay.check_whole returned _ }
+  claim before CutLog.mend(_) { Replay.check_count returned _ }
 
-  // It's read again under the lock, since another run may have mended it and added to it.
+  // It's examined again under the lock, since another run may have mended it and added to it.
   _lock = io.lock("{folder}/", patience)
-  if read_checked(folder).cut is some(cut) { cut.mend() }
+  match examine(folder) {
+    :sound(_) => {}
+    :cut_and_accepted(_, cut) => cut.mend()
+    :refused(damage) => fail damage
+  }
 }
 
 // Makes the change that `decide` asks for, and returns once it's on disk. No other run can change
@@ -107,8 +136,15 @@ pub fn change<E>(folder: Path, decide: fn(Ledger) -> Change fails E) -> Outcome 
   } except [decide]
 
   // Opening the log to write drops an end that looks torn, and replaces a file that's missing. So a
-  // damaged ledger has to be refused first, while its files are still as they were found.
-  if has_ledger(folder) and read_checked(folder).cut is not none { mend(folder) }
+  // damaged ledger has to be refused first, while its files are still as they were found. And a cut
+  // log has to be mended first, or server/wal wouldn't open it.
+  if has_ledger(folder) {
+    match examine(folder) {
+      :sound(_) => {}
+      :cut_and_accepted(_, _) => mend(folder)
+      :refused(damage) => fail damage
+    }
+  }
 
   var (replay, log) = in_turn(() => open(folder))
   wanted = decide(replay.ledger)
@@ -138,7 +174,7 @@ fn open(folder: Path) -> (Replay, wal.BlockingLog) {
   var replay = Replay {}
   log = wal.open_blocking(folder, log_name, record => replay.add(record))
   count = record_count.read(folder)
-  replay.check_whole(folder, count)
+  replay.check_count(folder, count)
 
   // A record that a crashed run left may not be on disk yet, so it can't be reported as saved.
   if not log.is_ok() {
@@ -152,24 +188,19 @@ fn open(folder: Path) -> (Replay, wal.BlockingLog) {
 }
 
 // What the log's records come to.
-type Replay {
-  ledger: Ledger = Ledger.new(),
-  records: Int = 0,
-  needs_count: Bool = false,
-  cut: CutLog? = none,  // The log, if it has to be mended before it can be added to.
-}
+type Replay { ledger: Ledger = Ledger.new(), records: Int = 0, has_counted_mark: Bool = false }
 
 // Returns false if the record isn't a change that the ledger accepts.
 fn Replay.add(edit self, record: [u8]) -> Bool {
   saved = change_in(record) else return false
   _ = @ledger.apply(saved) catch _ { return false }
   @records += 1
-  if record.starts_with(counted_mark) { @needs_count = true }
+  if record.starts_with(counted_mark) { @has_counted_mark = true }
   true
 }
 
 // Fails if the log has lost records, or the count that would show it.
-fn Replay.check_whole(self, folder: Path, count: Int?) {
+fn Replay.check_count(self, folder: Path, count: Int?) {
   claim if succeeds and count is some(expected) { @records >= expected }
 
   if count is some(expected) and @records < expected {
@@ -180,8 +211,12 @@ fn Replay.check_whole(self, folder: Path, count: Int?) {
     )
   }
 
+  if @has_counted_mark { check_has_count(folder, count) }
+}
+
+fn check_has_count(folder: Path, count: Int?) {
   // This looks again, since another run may have made the first count while the log was read.
-  if count is none and @needs_count and not record_count.exists(folder) {
+  if count is none and not record_count.exists(folder) {
     fail error.new_with_cause(500, "the ledger is damaged: changes.count is missing", :damaged)
   }
 }
