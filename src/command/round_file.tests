@@ -10,6 +10,11 @@ fn problem(rows: Str) -> Text {
   "none"
 }
 
+// Why a file is refused if a stray quote opens on this line.
+fn runs_on(line: Int) -> Text {
+  "line {line}: a quote runs on into another row, so close it or double it"
+}
+
 test "a spreadsheet's file is read, whatever its columns' order" {
   text = "\u{feff}condition,note,trap, area,date,orifice_mm,pressure_barg\r\n"
     + "leaking,hisses,T1 ,\"Dye, east\",2025-02-01,3.2,7\r\n"
@@ -61,20 +66,12 @@ test "a faulty row is refused, with its line" {
 
 test "ditto marks in a column of notes don't swallow a row" {
   text = "note,{header}\",T1,2025-02-01,A,3,7,failed_open\n\",T2,2025-02-01,A,3,7,good\n"
-  expect parse_any_day(text) fails BadRound {
-    problem: "line 2: a quote runs on into another row, so close it or double it",
-  }
+  expect parse_any_day(text) fails BadRound { problem: runs_on(2) }
 }
 
 test "a stray quote in the header doesn't swallow the first row" {
   text = "{header.trim()},\"note\nT1,2025-02-01,A,3,7,leaking,\"\nT2,2025-02-01,A,3,7,good,\n"
-  expect parse_any_day(text) fails BadRound {
-    problem: "line 1: a quote runs on into another row, so close it or double it",
-  }
-}
-
-fn runs_on(line: Int) -> Text {
-  "line {line}: a quote runs on into another row, so close it or double it"
+  expect parse_any_day(text) fails BadRound { problem: runs_on(1) }
 }
 
 test "ditto marks in several columns don't swallow a row" {

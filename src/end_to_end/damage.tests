@@ -4,6 +4,7 @@ import server/scenarios {
   check_all_or_nothing, check_concurrent, read_file, read_file_bytes, remove_file, run_command,
   write_file,
 }
+import storage/log_edits { as_after_crash, without_spare_room }
 import ../main { header, output, second_round, with_ledger }
 
 // Five changes, of which the last two are bills.
@@ -17,13 +18,11 @@ const billed_twice: [Str] = [
 
 // The ledger's log, without the spare room at its end.
 fn log_records() -> List<u8> {
-  var log = read_file_bytes("books/changes.0") else panic("there's a ledger")
-  while log.last() == 0 { _ = log.pop() }
-  log
+  without_spare_room(read_file_bytes("books/changes.0") else panic("there's a ledger"))
 }
 
 // Why the ledger can't be used. Every command has to exit with 3, even after one that writes.
-fn damage() -> Text {
+fn damage_message() -> Text {
   commands: [Str] = ["bills", "bill --to 2019-03-31", "load third first.csv", "rounds"]
   runs = commands.map(command => run_command("books {command}"))
   for ran in runs { expect (ran.exit_code, ran.stdout) == (3, "") }
@@ -34,14 +33,12 @@ fn damage() -> Text {
 // after it. That loss is accepted.
 fn cut_copied_log() {
   log = log_records()
-
-  // As by a crash.
-  write_file("books/changes.0", log[..log[..log.size - 1].find_last('\n') else 0])
+  write_file("books/changes.0", as_after_crash(log))
   _ = output("price 2019-06-01 40")
 
   copied = read_file_bytes("books/changes.1") else panic("there's a ledger")
   write_file("books/changes.1", copied[..log.size - 20])
-  expect damage() == "the ledger is damaged: its log has 4 of its 6 changes"
+  expect damage_message() == "the ledger is damaged: its log has 4 of its 6 changes"
   write_file("books/changes.count", "4\n")
 }
 
@@ -49,7 +46,7 @@ test "a log that's cut in half is refused, and its days aren't billed again" wit
   with_ledger(billed_twice, () => {
     log = log_records()
     write_file("books/changes.0", log[..log.size / 2])
-    expect damage() == "the ledger is damaged: its log has 2 of its 5 changes"
+    expect damage_message() == "the ledger is damaged: its log has 2 of its 5 changes"
 
     // The owner may accept the loss, as README.md says.
     write_file("books/changes.count", "2\n")
@@ -69,7 +66,7 @@ test "a log that's cut after some use can be rescued, as README.md says" with sc
     prices = output("prices")
     log = read_file_bytes("books/changes.1") else panic("there's a ledger")
     write_file("books/changes.1", log[..1500])
-    expect damage() == "the ledger is damaged: its log has 44 of its 61 changes"
+    expect damage_message() == "the ledger is damaged: its log has 44 of its 61 changes"
 
     write_file("books/changes.count", "0\n")
     expect output("rounds").ends_with("\na,1,2025-03-01,2025-03-01\n")
@@ -116,7 +113,7 @@ test "a copy that lacks the count is refused" with scenarios {
     log = log_records()
     write_file("books/changes.0", log[..log.size / 2])
     remove_file("books/changes.count")
-    expect damage() == "the ledger is damaged: changes.count is missing"
+    expect damage_message() == "the ledger is damaged: changes.count is missing"
   })
 }
 
@@ -124,14 +121,14 @@ test "a copy that has only some of the files is refused" with scenarios {
   with_ledger(billed_twice, () => {
     lost: List<Text> = each(["0"], ["0", "1"], ["0", "count"], ["1", "count"])
     for ending in lost { remove_file("books/changes.{ending}") }
-    _ = damage()
+    _ = damage_message()
   })
 }
 
 test "a count that's cut short is refused" with scenarios {
   with_ledger(billed_twice, () => {
     write_file("books/changes.count", each("", "5"))
-    expect damage() == "changes.count is damaged"
+    expect damage_message() == "changes.count is damaged"
   })
 }
 

@@ -5,10 +5,20 @@ import ../main { header, output, refusal, shutdowns_header, with_ledger }
 // The log of a ledger from before there were counts, with every kind of change.
 const old_log: [u8] = embed "../samples/uncounted.log"
 
-test "a ledger from before there were counts is read, and gets one" with scenarios {
+// A log has two files. Until the second is used, server/wal keeps a line of dashes in the 64 bytes
+// where its heading will go, of which two are line breaks.
+const unused_file = "\n{"-".repeat(64 - 2)}\n"
+
+fn with_old_ledger(scene: fn()) {
   with_ledger([], () => {
     write_file("books/changes.0", old_log)
-    write_file("books/changes.1", "\n{"-".repeat(62)}\n")
+    write_file("books/changes.1", unused_file)
+    scene()
+  })
+}
+
+test "a ledger from before there were counts is read, and gets one" with scenarios {
+  with_old_ledger(() => {
     expect output("show first") == "{header}T1,2019-01-01,North,3.000,7.00,good\n"
     expect output("prices") == "from,price_per_tonne\n2019-01-01,30.00\n"
     expect output("shutdowns") == shutdowns_header
@@ -25,9 +35,7 @@ test "a ledger from before there were counts is read, and gets one" with scenari
 }
 
 test "a bill from before there were areas' bills is the whole plant's" with scenarios {
-  with_ledger([], () => {
-    write_file("books/changes.0", old_log)
-    write_file("books/changes.1", "\n{"-".repeat(62)}\n")
+  with_old_ledger(() => {
     expect refusal("bill --to 2019-01-30 --area North") == "the bills already run to 2019-01-31"
 
     _ = output("correct second moved.csv")

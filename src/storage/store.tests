@@ -1,5 +1,6 @@
 import system { FakeDisk }
 import rules/prices { Prices }
+import ./log_edits { as_after_crash, without_spare_room }
 
 with Fs, Disk, FileInfo, FileControl = FakeDisk.new()
 
@@ -39,16 +40,12 @@ fn log_of_prices(count: Int) -> List<u8> {
     Disk.kill_process()
   }
 
-  var log = Fs.files["books/changes.0"]
-  while log.last() == 0 { _ = log.pop() }
-  log
+  without_spare_room(Fs.files["books/changes.0"])
 }
 
 test "after a crash, nothing is confirmed until there's room to recover the log" {
-  // The log's last line says that the record before it was synced, and a crash may come first.
   log = log_of_prices(3)
-  last_line = log[..log.size - 1].find_last('\n') else panic("it has several lines")
-  Fs.files["books/changes.0"] = copy log[..last_line]
+  Fs.files["books/changes.0"] = as_after_crash(log)
   Fs.free_bytes = 0
   expect change("books", _ => :set_price(2, 30)) fails error.Error { .. }
 
@@ -100,19 +97,16 @@ fn crashed_log(crashes: Int) -> (Text, List<u8>) {
     Disk.kill_process()
     if at < crashes {
       edit log = Fs.files["books/changes.{at % 2}"]
-      while log.last() == 0 { _ = log.pop() }
-      log.truncate((log[..log.size - 1].find_last('\n') else panic("it has several lines")))
+      log = as_after_crash(log)
     }
   }
 
   path = "books/changes.{crashes % 2}"
-  var log = Fs.files[path]
-  while log.last() == 0 { _ = log.pop() }
-  (path, log)
+  (path, without_spare_room(Fs.files[path]))
 }
 
 // Why the ledger can't be read. It can't be changed either, and its files have to stay as they are.
-fn refusal() -> Text {
+fn damage_message() -> Text {
   before = copy Fs.files
   expect change("books", _ => :set_price(9, 30)) fails error.Error { cause: :damaged, .. }
   expect Fs.files == before
@@ -139,12 +133,15 @@ test "wherever a log is cut, it's refused until the loss is accepted, and then h
     ended_lines = log[..(log[..size].find_last('\n') else 0)]
     left = ended_lines.split('\n').filter(line => line.contains(counted_mark)).size
     if left < awkward_prices.size {
-      _ = refusal()
+      _ = damage_message()
       Fs.files["books/changes.count"] = copy "0\n".bytes
     }
 
     if left == 0 {
-      if has_ledger("books") catch _ { true } { expect refusal().contains("restore a backup") }
+      if has_ledger("books") catch _ { true } {
+        expect damage_message().contains("restore a backup")
+      }
+
       continue
     }
 
@@ -166,7 +163,7 @@ test "a cut log that's damaged before the cut too has to be restored, whatever t
   for at in 0..(cut.find_last('\n') else 0) {
     Fs.files[path] = copy cut
     Fs.files[path][at] = cut[at] ^ 1
-    expect refusal() == "the journal is damaged beyond rescue, so restore a backup"
+    expect damage_message() == "the journal is damaged beyond rescue, so restore a backup"
   }
 }
 
@@ -179,7 +176,7 @@ test "a cut log with no count is refused, even if it's from before there were co
   Disk.kill_process()
 
   Fs.files["books/changes.1"].truncate(100)
-  expect refusal() == "the ledger is damaged: changes.count is missing"
+  expect damage_message() == "the ledger is damaged: changes.count is missing"
   Fs.files["books/changes.count"] = copy "0\n".bytes
   expect read("books").prices.changes == prices_after(awkward_prices[..1]).changes
 }
