@@ -45,20 +45,7 @@ pub fn losses(ledger: Ledger, period: Span) -> List<Loss> {
       }
     }
 
-    spec earlier = found
-    findings = timeline.findings(by_trap[trap], period)
-    for at, finding in findings {
-      invariant every loss in found { is_true_loss(ledger, period, loss) }
-      invariant every other: Name {
-        every day: Int {
-          is_lost = other == trap and losing(ledger, trap, day) is not none
-          added = if is_lost { findings[..at].count(each => each.days.has(day)) } else { 0 }
-          covering(found, other, day) == covering(earlier, other, day) + added
-        }
-      }
-
-      add_losses(edit found, ledger, period, trap, finding)
-    }
+    add_trap_losses(edit found, ledger, period, trap, by_trap[trap])
   }
 
   found
@@ -77,22 +64,42 @@ pub fn trap_losses(ledger: Ledger, trap: Name, period: Span) -> List<Loss> {
 
   var found = List<Loss>()
   surveys = ledger.rounds.keys().sorted().filter_map(round => ledger.rounds[round].get(trap))
-  prove identical(surveys[..], surveys_of(ledger, trap))
+  add_trap_losses(edit found, ledger, period, trap, surveys)
+  found
+}
+
+// Adds one trap's losses in a period, given all its surveys.
+fn add_trap_losses(
+  edit found: List<Loss>,
+  ledger: Ledger,
+  period: Span,
+  trap: Name,
+  take surveys: List<Survey>,
+) {
+  proved require every loss in found { is_true_loss(ledger, period, loss) }
+  proved require identical(surveys[..], surveys_of(ledger, trap))
+
+  claim every loss in found { is_true_loss(ledger, period, loss) }
+  claim every other: Name {
+    every day: Int {
+      is_added = other == trap and period.has(day) and losing(ledger, trap, day) is not none
+      covering(found, other, day) == covering(old found, other, day) + Int(is_added)
+    }
+  }
+
   findings = timeline.findings(surveys, period)
   for at, finding in findings {
     invariant every loss in found { is_true_loss(ledger, period, loss) }
     invariant every other: Name {
       every day: Int {
         is_lost = other == trap and losing(ledger, trap, day) is not none
-        covering(found, other, day)
-          == if is_lost { findings[..at].count(each => each.days.has(day)) } else { 0 }
+        added = if is_lost { findings[..at].count(each => each.days.has(day)) } else { 0 }
+        covering(found, other, day) == covering(old found, other, day) + added
       }
     }
 
     add_losses(edit found, ledger, period, trap, finding)
   }
-
-  found
 }
 
 // Adds a loss for each run of a finding's days on which the steam is on.
