@@ -149,22 +149,3 @@ pub proof fn same_prices_in_force(a: Prices, b: Prices, day: Int) {
     same_prices_in_force(a, b, day - 1)
   }
 }
-
-// Cutting a run of days in two doesn't change what it costs.
-pub proof fn cutting_keeps_the_cost(
-  prices: Prices,
-  start: Int,
-  cut: Int,
-  end: Int,
-  grams: DailyGrams,
-) {
-  require start <= cut <= end
-
-  claim cents_by_day(prices.changes, start, cut, grams)
-      + cents_by_day(prices.changes, cut, end, grams)
-    == cents_by_day(prices.changes, start, end, grams)
-
-  decreases end - cut
-
-  if cut < end { cutting_keeps_the_cost(prices, start, cut, end - 1, grams) }
-}
