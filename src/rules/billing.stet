@@ -5,9 +5,9 @@ part proofs/billing
 
 import ./bill { Account, Amounts, Bill, amount, charged, covers, unbilled }
 import ./days { Day, Span, calendar_start }
-import ./ledger { Change, Ledger }
+import ./ledger { Ledger }
 import ./losses { Loss, covering, is_true_loss, losing }
-import ./moved_days { StillCharged, is_charged, would_charge_twice }
+import ./moved_days { StillCharged, would_charge_twice }
 import ./prices { NoPrice, price_on }
 import ./shutdowns { Place }
 import ./steam { daily_grams }
@@ -213,36 +213,4 @@ pub proof fn corrected_owes_as_fresh(
     losses.same_rounds_same_losses(corrected, fresh, account.trap, day)
     prices.same_prices_in_force(corrected.prices, fresh.prices, day)
   }
-}
-
-// Whether no trap-day is charged to two areas at once.
-spec fn is_charged_once(ledger: Ledger) -> Bool {
-  every one: Account {
-    every other: Account {
-      every day: Day {
-        if one.trap == other.trap
-            and is_charged(ledger, one, day)
-            and is_charged(ledger, other, day) {
-          one.area == other.area
-        }
-      }
-    }
-  }
-}
-
-// A new ledger has no trap-day that's charged to two areas, and no bill or other change makes one.
-// The two functions below are only here for their claims, since a lemma can't edit a ledger.
-pub proof fn nothing_is_charged_at_first() { claim is_charged_once(Ledger.new()) }
-
-pub fn no_bill_charges_twice(edit ledger: Ledger, last_day: Day, today: Day, area: Name?)
-    fails BadBillDate | NoPrice | StillCharged | ledger.Refusal {
-  claim if is_charged_once(old ledger) { is_charged_once(ledger) }
-
-  _ = ledger.apply(:issue(next_bill(ledger, last_day, today, area)))
-}
-
-pub fn no_change_charges_twice(edit ledger: Ledger, take change: Change) fails ledger.Refusal {
-  claim if old change is not :issue(_) and is_charged_once(old ledger) { is_charged_once(ledger) }
-
-  _ = ledger.apply(change)
 }

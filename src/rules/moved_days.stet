@@ -5,10 +5,12 @@
 pub module
 
 import ./bill { Account, amount, charged, unbilled }
+import ./billing { BadBillDate, next_bill }
 import ./day_set { DaySet }
 import ./days { Day, Span, calendar_start }
-import ./ledger { Basis, Ledger }
+import ./ledger { Basis, Change, Ledger }
 import ./losses { covering, losing, trap_losses }
+import ./prices { NoPrice }
 import ./survey { Name }
 
 // This area has to be credited for the trap first. It's billed up to `last_day`.
@@ -94,14 +96,46 @@ pub spec fn would_charge_twice(ledger: Ledger, area: Name, last_day: Day) -> Boo
   }
 }
 
+spec fn is_lost(ledger: Ledger, trap: Name, area: Name, day: Int) -> Bool {
+  losing(ledger, trap, day) is some(survey) and survey.area == area
+}
+
 // Whether an account stands charged for a day: its area's latest bill covered that day's loss.
-pub spec fn is_charged(ledger: Ledger, account: Account, day: Int) -> Bool {
+spec fn is_charged(ledger: Ledger, account: Account, day: Int) -> Bool {
   charged(ledger.bills, account, :trap_days) != 0
     and ledger.basis(account.area) is some(basis)
     and day <= basis.last_day
     and is_lost(basis.ledger, account.trap, account.area, day)
 }
 
-pub spec fn is_lost(ledger: Ledger, trap: Name, area: Name, day: Int) -> Bool {
-  losing(ledger, trap, day) is some(survey) and survey.area == area
+// Whether no trap-day is charged to two areas at once.
+spec fn is_charged_once(ledger: Ledger) -> Bool {
+  every one: Account {
+    every other: Account {
+      every day: Day {
+        if one.trap == other.trap
+            and is_charged(ledger, one, day)
+            and is_charged(ledger, other, day) {
+          one.area == other.area
+        }
+      }
+    }
+  }
+}
+
+// A new ledger has no trap-day that's charged to two areas, and no bill or other change makes one.
+// The two functions below are only here for their claims, since a lemma can't edit a ledger.
+pub proof fn nothing_is_charged_at_first() { claim is_charged_once(Ledger.new()) }
+
+pub fn no_bill_charges_twice(edit ledger: Ledger, last_day: Day, today: Day, area: Name?)
+    fails BadBillDate | NoPrice | StillCharged | ledger.Refusal {
+  claim if is_charged_once(old ledger) { is_charged_once(ledger) }
+
+  _ = ledger.apply(:issue(next_bill(ledger, last_day, today, area)))
+}
+
+pub fn no_change_charges_twice(edit ledger: Ledger, take change: Change) fails ledger.Refusal {
+  claim if old change is not :issue(_) and is_charged_once(old ledger) { is_charged_once(ledger) }
+
+  _ = ledger.apply(change)
 }
