@@ -1,134 +1,186 @@
 # Trap Survey Ledger
 
-Keeps steam trap survey rounds in a folder, and bills the steam that failed traps lose. A failure is
-taken to have begun midway between the trap's last good survey and the one that found it, and lasts
-until a survey finds the trap good again. It loses nothing on days when its steam is off.
-[NOTES.md](NOTES.md) has the formula, and the other choices that the spec left open.
+This program is for a plant's energy team. It keeps the team's steam trap surveys in a folder, works
+out how much steam the failed traps have lost, and bills what that cost.
 
-## Using it
-Build it with `stet build -o tmp/trap-ledger`, and put that on your PATH. The first argument is the
-ledger's folder, which the first `load` or `price` creates. In this example the heating is off each
-summer, so H1, whose onset is on 2025-08-31, loses steam only from October to the middle of April.
+Nobody knows the day on which a trap failed. So a failure's onset is put midway between the trap's
+last good survey and the one that found it, and the failure lasts until a survey finds the trap good
+again. [NOTES.md](NOTES.md) has the formula, and the finer rules that this page leaves out.
+
+## Your first bill
+Build the program with `stet build -o tmp/trap-ledger`, and put that file on your PATH. Each survey
+round is a CSV file with a row for each trap. Save these two:
 
 ```console
 $ cat 2025.csv
 trap,date,area,orifice_mm,pressure_barg,condition
 T1,2025-03-01,Boiler house,3,7,good
 T2,2025-03-02,Laundry,4.763,3.5,good
-H1,2025-03-02,Heating,3,7,good
 $ cat 2026.csv
 trap,date,area,orifice_mm,pressure_barg,condition
 T1,2026-03-01,Boiler house,3,7,failed_open
 T2,2026-03-02,Laundry,4.763,3.5,leaking
-H1,2026-03-02,Heating,3,7,failed_open
+```
+
+Load each round under a name, and set the price of a tonne of steam. The first argument, `plant`, is
+the ledger's folder, which the first `load` or `price` creates.
+
+```console
 $ trap-ledger plant load 2025 2025.csv
-loaded 2025: 3 entries, from 2025-03-01 to 2025-03-02
+journal: changes wasn't in plant, so a new empty one was created there
+loaded 2025: 2 entries, from 2025-03-01 to 2025-03-02
 $ trap-ledger plant load 2026 2026.csv
-loaded 2026: 3 entries, from 2026-03-01 to 2026-03-02
+loaded 2026: 2 entries, from 2026-03-01 to 2026-03-02
 $ trap-ledger plant price 2025-01-01 30
 steam costs 30.00 a tonne from 2025-01-01
-$ trap-ledger plant steam-off --area Heating --from 2025-05-01 --to 2025-09-30
-recorded a shutdown of area Heating from 2025-05-01 to 2025-09-30
-$ trap-ledger plant steam-off --area Heating --from 2026-04-16
-recorded a shutdown of area Heating from 2026-04-16
-$ trap-ledger plant steam-on --area Heating --from 2026-10-01
-removed the shutdown of area Heating from 2026-10-01
-$ trap-ledger plant shutdowns
-place,name,first_day,last_day
-area,Heating,2025-05-01,2025-09-30
-area,Heating,2026-04-16,2026-09-30
-$ trap-ledger plant losses --to 2026-03-31
-trap,area,condition,surveyed,first_day,last_day,kg_per_day
-H1,Heating,failed_open,2026-03-02,2025-10-01,2026-03-31,427.510
-T1,Boiler house,failed_open,2026-03-01,2025-08-30,2026-03-31,427.510
-T2,Laundry,leaking,2026-03-02,2025-08-31,2026-03-31,151.731
+```
+
+The line about a journal goes to standard error, and says that a new ledger was started. The journal
+is the ledger's log of changes. If you see that line when you already have a ledger, check that you
+typed its folder rightly.
+
+Now ask what has been lost, and bill it:
+
+```console
 $ trap-ledger plant report --to 2026-03-31 --by area --by year
 area,year,trap_days,steam_kg,cost
 Boiler house,2025,124,53011.240,1590.92
 Boiler house,2026,90,38475.900,1154.70
-Heating,2025,92,39330.920,1180.36
-Heating,2026,90,38475.900,1154.70
 Laundry,2025,123,18662.913,559.65
 Laundry,2026,90,13655.790,409.50
-total,,609,201612.663,6049.83
+total,,427,123805.843,3714.77
 $ trap-ledger plant bill --to 2026-03-31
 issued bill 1, to 2026-03-31
-$ trap-ledger plant bill --to 2026-04-30
-issued bill 2, to 2026-04-30
-$ trap-ledger plant show-bill 2
+$ trap-ledger plant show-bill 1
 trap,area,trap_days,steam_kg,cost
-H1,Heating,15,6412.650,192.45
-T1,Boiler house,30,12825.300,384.90
-T2,Laundry,30,4551.930,136.50
-total,,75,23789.880,713.85
-$ trap-ledger plant bill --to 2026-05-15 --area Laundry
-issued bill 3, to 2026-05-15, for area Laundry
-$ trap-ledger plant bills
-bill,to,trap_days,steam_kg,cost,area
-1,2026-03-31,609,201612.663,6049.83,
-2,2026-04-30,75,23789.880,713.85,
-3,2026-05-15,15,2275.965,68.25,Laundry
+T1,Boiler house,214,91487.140,2745.62
+T2,Laundry,213,32318.703,969.15
+total,,427,123805.843,3714.77
 ```
 
+A report records nothing, so two reports that overlap both show the days that they share. A bill is
+recorded, and charges only what earlier bills haven't. It has no first day, since a new round can put
+an onset in a period that has been billed already.
+
+## What you can rely on
+The billing rules are proved: the onsets, each day's steam and cost, and that the bills add up to
+what's owed, with no day of a trap's loss charged twice. Reading your files, printing the answers and
+surviving a crash are only tested. [What's proved](#whats-proved) and
+[What's only tested](#whats-only-tested) have the full lists.
+
+## Commands
 | Command | What it does |
 |-|-|
-| `load ROUND FILE` | Loads a round, with one row for each trap. A condition is `good`, `failed_open`, `failed_closed` or `leaking`. Load a repair as a `good` row on its day. No date may be later than tomorrow in UTC, here or in a correction. |
+| `load ROUND FILE` | Loads a round. A condition is `good`, `failed_open`, `failed_closed` or `leaking`. Load a repair as a `good` row on its day. |
 | `correct ROUND FILE` | Replaces or adds the entries that the file lists, and leaves the round's others. |
 | `strike ROUND TRAP`, `withdraw ROUND` | Removes one entry, or a whole round. |
-| `price DATE PRICE`, `remove-price DATE` | Sets the price of a tonne of steam from that day on, or removes it. |
-| `steam-off PLACE --from DATE [--to DATE]` | Adds those days to a place's shutdowns. PLACE is one of `--plant`, `--area NAME` and `--trap TAG`. Both dates are included, and may be in the future. Without `--to`, there's no end. |
-| `steam-on PLACE --from DATE [--to DATE]` | Takes those days out of that place's shutdowns, and no other place's. So it can end, shorten, split or undo one. |
+| `price DATE PRICE`, `remove-price DATE` | Sets the price of a tonne of steam from that day on, or removes it. The day may be in the future. |
 | `losses [--from DATE] --to DATE` | Lists each run of days on which a trap lost steam. Both dates are included. |
-| `report [--from DATE] --to DATE` | Totals the loss, billed or not, `--by` any of `trap`, `area`, `month`, `quarter` and `year`. `--trap` and `--area` narrow it. It records nothing. |
-| `bill --to DATE [--area NAME]` | Charges for all the loss to that day that no earlier bill has, in the whole plant or in one area. If a correction or a shutdown has changed what was billed, it charges or credits the difference. |
-| `rounds`, `show ROUND`, `prices`, `shutdowns`, `bills`, `show-bill NUMBER` | Print what the ledger holds, as CSV. |
+| `report [--from DATE] --to DATE` | Totals the loss, past or future, billed or not, `--by` any of `trap`, `area`, `month`, `quarter` and `year`. `--trap` and `--area` narrow it. |
+| `bill --to DATE [--area NAME]` | Charges for the loss to that day, in the whole plant or in [one area](#bills-for-one-area). The day can't be after today in UTC. If a correction or a shutdown has changed what was billed, it charges or credits the difference. |
+| `steam-off`, `steam-on` | Adds days to a place's [shutdowns](#shutdowns), or takes them out. |
+| `rounds`, `show ROUND`, `prices`, `shutdowns`, `bills`, `show-bill NUMBER` | Prints what the ledger holds, as CSV. |
 
-A quoted cell, such as a note, may have several lines. But stray quotes, such as ditto marks, can make
-several rows pass for one. So **a file is refused if quotes join two lines that each look like a row,**
-and the message gives the line where the quote opens. A line looks like a row if it has as many commas
-as the header, or a condition and a number among its cells, or if its first quote is a ditto mark
-after a comma. Commas inside quotes count here. If a real note is refused, put it on one line.
+A file that's loaded under two names can cancel a correction to one of them. Withdraw the copy.
 
-A new tag, area or round name is refused if it differs from another only in capitals, spaces or
-hidden characters, as ST1 does from ST 1. But ST-1 and ST1 are two traps, since no program can tell
-whether they're one, and so are tags with like letters from two alphabets. A repair that's loaded
-under one doesn't end the other's loss. So that you can see such a slip, `load` prints
-`new trap: TAG` for each trap that no round had until then, unless the ledger had no rounds.
-Likewise `load` and `correct` print `new area: NAME`, since a loss in Laundy isn't on Laundry's bill.
+The program exits with 1 if it refuses a command, 2 for a wrong command line, 3 if the ledger's files
+can't be read or written or are damaged, and 4 if its output was lost. After a crash or a 3, run the
+command again. No change is made twice.
+
+Every command reads the whole ledger. With 10,000 traps and 30 rounds, each takes under a second.
+
+## Shutdowns
+A trap loses nothing while its steam is off. Record those days with `steam-off`, and take them out
+again with `steam-on`. Here the laundry closes until further notice, and opens again on 1 May:
+
+```console
+$ trap-ledger plant steam-off --area Laundry --from 2026-04-16
+recorded a shutdown of area Laundry from 2026-04-16
+$ trap-ledger plant steam-on --area Laundry --from 2026-05-01
+removed the shutdown of area Laundry from 2026-05-01
+$ trap-ledger plant shutdowns
+place,name,first_day,last_day
+area,Laundry,2026-04-16,2026-04-30
+```
+
+Each command takes one of `--plant`, `--area NAME` and `--trap TAG`, then `--from DATE`, and `--to DATE`
+if there's an end. Both dates are included, and may be in the future. `steam-on` can end, shorten,
+split or undo that place's shutdown, and leaves every other place's. **Without `--to`, it also removes
+that place's later shutdowns.**
 
 A trap's steam is off on a day if the plant, the trap, or the area to which that day's loss would be
 billed is shut down. Such a day isn't in `losses`, a report or a bill, and needs no price. A shutdown
-never moves an onset or ends a failure, so the loss resumes when the steam is back. One that's
-forgotten could hide a failure for years. So `load` and `correct` print `steam is off: TAG` for each
-entry that's failed open or leaking, above 0 bar, on a day when its steam is recorded as off.
+never moves an onset, ends a failure or sets a survey aside, so the loss resumes when the steam is back.
 
-Enter the line's working pressure, even if the gauge read 0 because the steam was off, and record the
-days off as a shutdown. A trap that's entered at 0 bar loses nothing, even once the steam is back. So
-`load` and `correct` print `no pressure: TAG` for each entry that's failed open or leaking at 0 bar.
+In a survey, enter the line's working pressure, even if the gauge read 0 because the steam was off. A
+trap that's entered at 0 bar loses nothing, even once the steam is back.
 
-The notices follow the usual line in this order: `new trap`, `new area`, `steam is off`,
-`no pressure`. There are none if nothing changed, and the command still exits with 0.
+## Bills for one area
+An area's bill leaves the other areas' charges and credits for a later bill, and needs prices only for
+its own days of loss. All bills share one run of numbers, and the plant's have no area in this list:
 
-An area's bill leaves the other areas' charges and credits for a later bill, and needs prices only
-for its own days of loss. It may be dated before another area's bill, but not before one of its own or
-the whole plant's. A bill for the whole plant can't be dated before any other. All bills share one run
-of numbers, and `bills` gives each one's area, which is empty for the whole plant.
+```console
+$ trap-ledger plant bill --to 2026-05-15 --area Laundry
+issued bill 2, to 2026-05-15, for area Laundry
+$ trap-ledger plant bills
+bill,to,trap_days,steam_kg,cost,area
+1,2026-03-31,427,123805.843,3714.77,
+2,2026-05-15,30,4551.930,136.50,Laundry
+```
+
+An area's bill may be dated before another area's, but not before one of its own or the whole plant's.
+A bill for the whole plant can't be dated before any other.
 
 A correction or a new round can move days that have been billed from one area to another. So that
 they aren't billed twice, the new area's bill is refused until the old area has its credit. Bill the
-old area again, to the same date if you like, or bill the whole plant, which settles both. If those
-print `no change`, the refusal stays until the plant is billed to a date that has something to charge.
+old area again, to the same date if you like, or bill the whole plant, which settles both. That has
+three limits:
 
-It exits with 1 if it refuses a command, 2 for a wrong command line, 3 if the ledger's files can't be
-read or written or are damaged, and 4 if its output was lost. After a crash or a 3, run the command
-again: no change is made twice.
+- If those bills print `no change`, the refusal stays until the plant is billed to a date that has
+  something to charge.
+- Two areas that swap billed traps each wait for the other, until the plant is billed.
+- A tag that's corrected along with its area is charged to both areas until the old one, or the plant,
+  is billed again.
 
-To back a ledger up, copy its whole folder while no command is changing it. changes.count says how
-many changes the log has to hold, so a copy that was cut short is refused. If there's no better copy,
-you can accept the loss by writing a lower number there, as in `echo 0 > plant/changes.count`. The
-ledger then has each change that's whole before the cut, and any bills that were lost will be charged
-again. A further loss can't be seen until the next change raises the count, so it's better to write
-the number of changes that the refusal says the log has.
+## Notices
+`load` and `correct` point out entries that may be slips. These notices follow the usual line, in this
+order. There are none if nothing changed, and the command still exits with 0.
+
+| Notice | When it's printed | Why to check it |
+|-|-|-|
+| `new trap: TAG` | A load has a trap that no round had until then. | A repair that's loaded under ST1 doesn't end ST-1's loss. |
+| `new area: NAME` | The file has an area that no round had until then. | A loss in Laundy isn't on Laundry's bill. |
+| `steam is off: TAG` | An entry is failed open or leaking, above 0 bar, on a day when its steam is recorded as off. | A shutdown that nobody ended could hide a failure for years. |
+| `no pressure: TAG` | An entry is failed open or leaking at 0 bar. | The trap loses nothing until it has a pressure. |
+
+A ledger's first round gets no `new trap` or `new area` notice, so a mistyped area or a quoted ditto
+mark there passes unseen.
+
+## Refused files
+One fault refuses a whole file, and the message says what it is. Besides a cell that can't be read,
+these are the faults to know of.
+
+**A survey is dated later than tomorrow in UTC.**
+
+**A new tag, area or round name differs from another only in capitals, spaces or hidden characters,**
+as ST1 does from ST 1. But ST-1 and ST1 are two traps, since no program can tell whether they're one,
+and so are tags with like letters from two alphabets.
+
+**Quotes join two lines that each look like a row.** A quoted cell, such as a note, may have several
+lines, but stray quotes, such as ditto marks, can make several rows pass for one. The message gives
+the line where the quote opens. A line looks like a row if it has as many commas as the header, or a
+condition and a number among its cells, or if its first quote is a ditto mark after a comma. Commas
+inside quotes count here. If a real note is refused, put it on one line. A line so faulty that it
+doesn't look like a row can still pass for part of a note.
+
+## Backups
+To back a ledger up, copy its whole folder while no command is changing it. The file changes.count
+says how many changes the log has to hold, so a copy that was cut short is refused.
+
+If there's no better copy, you can accept the loss by writing a lower number there, as in
+`echo 0 > plant/changes.count`. The ledger then has each change that's whole before the cut, and any
+bills that were lost will be charged again. A further loss can't be seen until the next change raises
+the count, so it's better to write the number of changes that the refusal says the log has.
 
 That rescue needs a log that has lost only its end, and still has its first change. If it's cut
 earlier or damaged elsewhere, restore a backup. The refusal then says so, or says that the log has 0
@@ -137,13 +189,6 @@ changes, and accepting that loss leaves no ledger.
 A version from before there were shutdowns can't open a ledger that has ever had one. Nor can a
 version from before `bill --area` open one in which this version has issued any bill, even for the
 whole plant.
-
-Every command reads the whole ledger. With 10,000 traps and 30 rounds, each takes under a second.
-
-## The layers
-src/rules has the billing rules, which use no files and import no other layer: start at
-timeline.stet, steam.stet, shutdowns.stet, billing.stet and moved_days.stet. src/storage keeps the
-log, and src/command drives them both.
 
 ## What's proved
 The proofs start once a command has read the ledger and its file, and stop before anything is printed.
@@ -175,7 +220,7 @@ with two tags can be billed twice. A sum that overflowed would stop the command,
     the plant clears the refusal, and a bill that prints `no change` doesn't.
 - A report's rows add up to each day of the losses that were asked about, however they're grouped.
   It's refused if one of those days has no price. Which row a day goes in is only tested.
-- Each change does just what the table above says to the entries, the rounds, the prices and the
+- Each change does just what this page says to the entries, the rounds, the prices and the
   shutdowns. The checks on new names, and on the name given to `steam-off`, are only tested. Apart
   from those, a change is refused just when it corrects a round or removes something that isn't there,
   or loads over a round that differs. Nothing is then altered.
@@ -200,22 +245,31 @@ with two tags can be billed twice. A sum that overflowed would stop the command,
   losses that can't show.
 
 ## What's only tested
-- Each row of a report, by trap, area, month, quarter and year. Reports and bills are compared with a
-  day-by-day model, on generated histories that have every kind of change, and reports with those
-  from loading the corrected rounds fresh.
-- That replaying the log gives the ledger back, and that a ledger from before changes.count opens.
-- That each command that writes, including a ledger's first, happens wholly or not at all, and lasts
+Tests show these for the cases that they try, and no proof covers them.
+
+- Each row of a report is right, by trap, area, month, quarter and year. Reports and bills are compared
+  with a day-by-day model, on generated histories that have every kind of change, and reports with
+  those from loading the corrected rounds fresh.
+- Replaying the log gives the ledger back, and a ledger from before changes.count opens.
+- Each command that writes, including a ledger's first, happens wholly or not at all, and lasts
   if it was reported, under simulated kills, power losses and disk failures. A load is tried under
   real kills too.
-- That a log that's cut short or has a byte changed is refused, unless no change is affected, and so
+- A log that's cut short or has a byte changed is refused, unless no change is affected, and so
   is a copy that lacks files that it needs. Its files are then left as they were.
-- That a log that's cut at any byte after its first change is rescued once the loss is accepted, even
+- A log that's cut at any byte after its first change is rescued once the loss is accepted, even
   if a crash or another command interrupts that. The rescue relies on how server/wal lays out its
   files, which isn't documented, so these tests would show if a new version of Stet changed that.
-- That hidden characters, other capitals or other spaces don't make one trap or area into two, even
+- Hidden characters, other capitals or other spaces don't make one trap or area into two, even
   while only a shutdown has its name.
-- That empty rows and ignored columns don't change what's loaded, and that no other row is skipped.
-- That stray quotes in any columns don't lose a row, even a short one, and that ordinary notes load.
-  A line so faulty that it doesn't look like a row can still pass for part of a note.
-- That commands which run at once act as if they took turns.
-- Reading and writing CSV, the totals that are printed, the command line and the exit codes.
+- Empty rows and ignored columns don't change what's loaded, and no other row is skipped.
+- Stray quotes in any columns don't lose a row, even a short one, and ordinary notes load.
+- Commands which run at once act as if they took turns.
+- CSV and the command line are read rightly, and the output, its totals and the exit codes are right.
+- This page's examples run as they're shown.
+
+## The code
+- src/rules has the billing rules, which use no files and import no other layer. Start at
+  timeline.stet, steam.stet, shutdowns.stet, billing.stet and moved_days.stet.
+- src/storage keeps the log, and src/command drives them both.
+- A module's tests are beside it. src/end_to_end tests the whole command, with a file for each subject,
+  and the scripts in test/ try the built program.
