@@ -63,10 +63,11 @@ recorded, and charges only what earlier bills haven't. It has no first day, sinc
 an onset in a period that has been billed already.
 
 ## What you can rely on
-The billing rules are proved: the onsets, each day's steam and cost, and that the bills add up to
-what's owed, with no day of a trap's loss charged twice. Reading your files, printing the answers and
-surviving a crash are only tested. [What's proved](#whats-proved) and
-[What's only tested](#whats-only-tested) have the full lists.
+It's proved that each onset, and each day's steam and cost, follow the rules. It's also proved that the
+bills add up to what's owed, with no day of loss charged twice, so long as each trap has just one tag.
+Reading your files, sorting a report's days into its rows, printing the answers and surviving a crash
+are only tested. [What's proved](#whats-proved) and [What's only tested](#whats-only-tested) have the
+full lists.
 
 ## Commands
 | Command | What it does |
@@ -154,7 +155,7 @@ order. There are none if nothing changed, and the command still exits with 0.
 | `no pressure: TAG` | An entry is failed open or leaking at 0 bar. | The trap loses nothing until it has a pressure. |
 
 A ledger's first round gets no `new trap` or `new area` notice, so a mistyped area or a quoted ditto
-mark there passes unseen.
+mark there passes unseen. The same goes for a round that's loaded once all the others are removed.
 
 ## Refused files
 One fault refuses a whole file, and the message says what it is. Besides a cell that can't be read,
@@ -245,7 +246,7 @@ with two tags can be billed twice. A sum that overflowed would stop the command,
   losses that can't show.
 
 ## What's only tested
-Tests show these for the cases that they try, and no proof covers them.
+Tests show these only for the cases that they try.
 
 - Each row of a report is right, by trap, area, month, quarter and year. Reports and bills are compared
   with a day-by-day model, on generated histories that have every kind of change, and reports with
